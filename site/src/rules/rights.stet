@@ -1,0 +1,116 @@
+// What a producer asks for, what agreements permit, and the difference between the two.
+import ./days { Days }
+
+pub table Country | code: Str | label: Str      | is_nordic: Bool {
+  norway          | "NO"      | "Norway"        | true
+  sweden          | "SE"      | "Sweden"        | true
+  denmark         | "DK"      | "Denmark"       | true
+  finland         | "FI"      | "Finland"       | true
+  iceland         | "IS"      | "Iceland"       | true
+  faroes          | "FO"      | "Faroe Islands" | true
+  greenland       | "GL"      | "Greenland"     | true
+  estonia         | "EE"      | "Estonia"       | false
+  germany         | "DE"      | "Germany"       | false
+  ireland         | "IE"      | "Ireland"       | false
+}
+
+// `label` begins a line, and `noun` goes in the middle of a sentence.
+pub table Outlet | label: Str     | noun: Str {
+  tv             | "Television"   | "television"
+  streaming      | "Streaming"    | "streaming"
+  social         | "Social media" | "social media"
+  cinema         | "Cinema"       | "cinema"
+}
+
+// Showing something in one country, on one outlet, on each of some days.
+pub data Showing { country: Country, outlet: Outlet, days: Days }
+
+pub fn Showing.has(self, country: Country, outlet: Outlet, day: Int) -> Bool {
+  @country == country and @outlet == outlet and @days.has(day)
+}
+
+// An agreement permits each of its outlets in each of its countries, for the whole of its term.
+pub data Agreement {
+  key reference: Text,
+  licensor: Text,
+  countries: List<Country>,
+  outlets: List<Outlet>,
+  term: Days,
+}
+
+// The rule for one piece of material on one day, which the claims measure the code against.
+pub spec fn is_permitted(
+  agreements: [Agreement],
+  country: Country,
+  outlet: Outlet,
+  day: Int,
+) -> Bool {
+  any agreement in agreements {
+    agreement.countries.has(country)
+      and agreement.outlets.has(outlet)
+      and agreement.term.first <= day <= agreement.term.last
+  }
+}
+
+pub spec fn is_always_permitted(agreements: [Agreement], wanted: [Showing]) -> Bool {
+  every showing in wanted {
+    every day in showing.days.first..=showing.days.last {
+      is_permitted(agreements, showing.country, showing.outlet, day)
+    }
+  }
+}
+
+// Whether it's about the showing's country and outlet, whatever its dates are.
+pub fn Agreement.applies_to(self, showing: Showing) -> Bool {
+  @countries.has(showing.country) and @outlets.has(showing.outlet)
+}
+
+// The days of a showing that no agreement permits.
+pub fn missing_days(agreements: [Agreement], showing: Showing) -> List<Days> {
+  claim every day: Int {
+    result.any(gap => gap.has(day))
+      == (showing.days.has(day)
+        and not is_permitted(agreements, showing.country, showing.outlet, day))
+  }
+
+  terms = agreements.filter(it => it.applies_to(showing)).map(it => it.term)
+  days.gaps(showing.days, terms)
+}
+
+// All that's wanted and isn't permitted, however the agreements are pieced together.
+pub fn missing(agreements: [Agreement], wanted: [Showing]) -> List<Showing> {
+  claim every country: Country {
+    every outlet: Outlet {
+      every day: Int {
+        result.any(it => it.has(country, outlet, day))
+          == (wanted.any(it => it.has(country, outlet, day))
+            and not is_permitted(agreements, country, outlet, day))
+      }
+    }
+  }
+
+  wanted.flat_map(showing => missing_days(agreements, showing)
+    .map(gap => Showing { ..showing, days: gap }))
+}
+
+pub fn covers(agreements: [Agreement], showing: Showing) -> Bool {
+  claim result == every day in showing.days.first..=showing.days.last {
+    is_permitted(agreements, showing.country, showing.outlet, day)
+  }
+
+  gaps = missing_days(agreements, showing)
+
+  // If there's a gap, its first day is the one that isn't permitted.
+  prove if gaps.first() is some(gap) {
+    showing.days.has(gap.first)
+      and not is_permitted(agreements, showing.country, showing.outlet, gap.first)
+  }
+
+  gaps.is_empty()
+}
+
+pub fn covers_all(agreements: [Agreement], wanted: [Showing]) -> Bool {
+  claim result == is_always_permitted(agreements, wanted)
+
+  wanted.all(showing => covers(agreements, showing))
+}
