@@ -1,0 +1,89 @@
+// Which seconds of a clip may be aired.
+import ./clips { Clip, Layer, Length, Sound }
+import ./rights { Showing }
+import ./spans { Span }
+
+// A request for no showings would clear everything, so there can't be one.
+pub data Request { showings: List<Showing>, seconds: Length } where not showings.is_empty()
+
+// The brief's rule. A second in which no footage has been logged still shows something, and that
+// has no recorded permission.
+pub spec fn may_air(clip: Clip, request: Request, sound: Sound, second: Int) -> Bool {
+  (any layer in clip.layers {
+    layer.kind == :footage and reaches_audience(layer, sound, second)
+  })
+    and every layer in clip.layers {
+      if reaches_audience(layer, sound, second) {
+        rights.is_always_permitted(layer.agreements, request.showings)
+      }
+    }
+}
+
+pub spec fn reaches_audience(layer: Layer, sound: Sound, second: Int) -> Bool {
+  (any span in layer.spans { span.from <= second < span.to })
+    and not (sound == :muted and layer.kind is :music | :voice | :ambience)
+}
+
+pub spec fn may_air_all(clip: Clip, request: Request, sound: Sound, span: Span) -> Bool {
+  span.to <= clip.length
+    and every second in span.from..span.to { may_air(clip, request, sound, second) }
+}
+
+// The layers that the audience would get, and that lack some permission.
+pub fn uncleared_layers(clip: Clip, request: Request, sound: Sound) -> List<Layer> {
+  clip.layers.filter(
+    layer => layer.is_aired(sound) and not rights.covers_all(layer.agreements, request.showings)
+  )
+}
+
+// Says of each second of the clip whether it's cleared.
+pub fn cleared_seconds(clip: Clip, request: Request, sound: Sound) -> List<Bool> {
+  claim result.size == clip.length
+  claim every second in 0..clip.length { result[second] == may_air(clip, request, sound, second) }
+
+  uncleared = uncleared_layers(clip, request, sound)
+  List.filled_by(
+    clip.length,
+    second => clip.has_footage_at(second) and not uncleared.any(layer => layer.is_at(second)),
+  )
+}
+
+pub fn is_cleared(clip: Clip, request: Request, sound: Sound, span: Span) -> Bool {
+  claim result == may_air_all(clip, request, sound, span)
+
+  span.is_all(cleared_seconds(clip, request, sound))
+}
+
+pub fn longest_stretch(clip: Clip, request: Request, sound: Sound) -> Span? {
+  claim if result is some(best) { may_air_all(clip, request, sound, best) }
+  claim every other: Span {
+    if may_air_all(clip, request, sound, other) { other.length() <= spans.length_of(result) }
+  }
+
+  spans.longest(cleared_seconds(clip, request, sound))
+}
+
+pub table Standing | label: Str {
+  cleared          | "Cleared"
+  if_muted         | "Cleared if muted"
+  blocked          | "Not cleared"
+}
+
+// What a clip's timeline shows for each second.
+pub fn standings(clip: Clip, request: Request) -> List<Standing> {
+  claim result.size == clip.length
+  claim every second in 0..clip.length {
+    (result[second] == :cleared) == may_air(clip, request, :kept, second)
+      and (result[second] == :blocked) == not may_air(clip, request, :muted, second)
+  }
+
+  with_sound = cleared_seconds(clip, request, :kept)
+  muted = cleared_seconds(clip, request, :muted)
+  List.filled_by(clip.length, second => if with_sound[second] {
+    Standing.cleared
+  } else if muted[second] {
+    :if_muted
+  } else {
+    :blocked
+  })
+}

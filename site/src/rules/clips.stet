@@ -1,0 +1,41 @@
+// A clip, and the overlapping material that it's made of.
+import ./rights { Agreement }
+import ./spans { Span }
+
+// Someone who performs on camera can still be seen when the sound is off.
+pub table Kind | label: Str              | is_seen: Bool {
+  footage      | "Footage"               | true
+  artwork      | "Artwork in shot"       | true
+  performance  | "Performance on camera" | true
+  music        | "Music"                 | false
+  voice        | "Voice off camera"      | false
+  ambience     | "Location sound"        | false
+}
+
+pub type Sound = kept | muted
+
+// One piece of material, with the seconds that it's in and every agreement recorded for it.
+pub data Layer { key title: Text, kind: Kind, spans: List<Span>, agreements: List<Agreement> }
+
+pub fn Layer.is_at(self, second: Int) -> Bool { @spans.any(span => span.has(second)) }
+
+pub fn Layer.is_within(self, window: Span) -> Bool { @spans.any(span => span.overlaps(window)) }
+
+// Whether the audience gets it.
+pub fn Layer.is_aired(self, sound: Sound) -> Bool { sound == :kept or @kind.is_seen }
+
+pub type Length = Size where it >= 1
+
+pub data Clip {
+  key id: Text,
+  title: Text,
+  place: Text,
+  year: Int,
+  keywords: Text,
+  length: Length,
+  layers: List<Layer>,
+}
+
+pub fn Clip.has_footage_at(self, second: Int) -> Bool {
+  @layers.any(layer => layer.kind == :footage and layer.is_at(second))
+}

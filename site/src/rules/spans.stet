@@ -1,0 +1,58 @@
+// Runs of whole seconds within a clip.
+
+// As in an editing suite, `from` is the first second that's in it and `to` is the first that's not.
+pub data Span { from: Size, to: Size } where from < to
+
+pub fn Span.has(self, second: Int) -> Bool { @from <= second < @to }
+
+pub fn Span.length(self) -> Size { @to - @from }
+
+pub fn Span.overlaps(self, other: Span) -> Bool { @from < other.to and other.from < @to }
+
+pub fn Span.is_all(self, marks: [Bool]) -> Bool {
+  claim result == (@to <= marks.size and every second in @from..@to { marks[second] })
+
+  @to <= marks.size and marks[@from..@to].all(mark => mark)
+}
+
+// Each unbroken run of marked seconds, in order.
+pub fn runs(marks: [Bool]) -> List<Span> {
+  var found = List<Span>(), from: Size = 0
+  for second, mark in marks {
+    if not mark {
+      from = second + 1
+    } else if marks.get(second + 1) != true {
+      found.push(Span { from, to: second + 1 })
+    }
+  }
+
+  found
+}
+
+// The longest unbroken run of marked seconds, or the earliest if several are as long.
+pub fn longest(marks: [Bool]) -> Span? {
+  claim if result is some(best) { best.is_all(marks) }
+  claim every other: Span {
+    if other.is_all(marks) { other.length() <= length_of(result) }
+  }
+
+  var best: Span? = none, from: Size = 0
+  for second, mark in marks {
+    invariant from <= second and (from == 0 or not marks[from - 1])
+    invariant every earlier in from..second { marks[earlier] }
+    invariant if best is some(span) { span.is_all(marks) }
+    invariant every other: Span {
+      if other.to <= second and other.is_all(marks) { other.length() <= length_of(best) }
+    }
+
+    if not mark {
+      from = second + 1
+    } else if second + 1 - from > length_of(best) {
+      best = Span { from, to: second + 1 }
+    }
+  }
+
+  best
+}
+
+pub fn length_of(span: Span?) -> Size { span?.length() else 0 }
