@@ -19,7 +19,15 @@ pub data Layer { key title: Text, kind: Kind, spans: List<Span>, agreements: Lis
 
 pub fn Layer.is_at(self, second: Int) -> Bool { @spans.any(span => span.has(second)) }
 
-pub fn Layer.is_within(self, window: Span) -> Bool { @spans.any(span => span.overlaps(window)) }
+pub fn Layer.is_within(self, window: Span) -> Bool {
+  claim result == any second in window.from..window.to { @is_at(second) }
+
+  for second in window.from..window.to {
+    if @is_at(second) { return true }
+  }
+
+  false
+}
 
 // Whether the audience gets it.
 pub fn Layer.is_aired(self, sound: Sound) -> Bool { sound == :kept or @kind.is_seen }
@@ -38,4 +46,15 @@ pub data Clip {
 
 pub fn Clip.has_footage_at(self, second: Int) -> Bool {
   @layers.any(layer => layer.kind == :footage and layer.is_at(second))
+}
+
+pub fn Clip.has_footage_throughout(self, span: Span) -> Bool {
+  claim result
+    == (span.to <= @length and every second in span.from..span.to { @has_footage_at(second) })
+
+  for second in span.from..span.to {
+    if not @has_footage_at(second) { return false }
+  }
+
+  span.to <= @length
 }

@@ -7,8 +7,6 @@ pub fn Span.has(self, second: Int) -> Bool { @from <= second < @to }
 
 pub fn Span.length(self) -> Size { @to - @from }
 
-pub fn Span.overlaps(self, other: Span) -> Bool { @from < other.to and other.from < @to }
-
 pub fn Span.is_all(self, marks: [Bool]) -> Bool {
   claim result == (@to <= marks.size and every second in @from..@to { marks[second] })
 

@@ -1,0 +1,67 @@
+// What would get a broadcaster into trouble, said without reference to how clearance is defined.
+import ./clearance { Request }
+import ./clips { Clip, Layer }
+import ./rights { Showing }
+import ./verdicts
+
+// Whether the stretch that the shortlist offers would put this material in front of an audience.
+spec fn is_offered(clip: Clip, request: Request, layer: Layer) -> Bool {
+  match verdicts.judge(clip, request) {
+    :ready(span) => layer.is_within(span)
+    :if_muted(span) => layer.is_within(span) and layer.kind is :footage | :artwork | :performance
+    else => false
+  }
+}
+
+pub proof fn nothing_is_offered_without_paperwork(clip: Clip, request: Request, layer: Layer) {
+  require clip.layers.has(layer) and layer.agreements.is_empty()
+  claim not is_offered(clip, request, layer)
+
+  showing = request.showings[0]
+  nothing_is_offered_across_a_lapse(clip, request, layer, showing, showing.days.first)
+}
+
+// One wanted day on which each agreement has either ended or not begun is enough.
+pub proof fn nothing_is_offered_across_a_lapse(
+  clip: Clip,
+  request: Request,
+  layer: Layer,
+  showing: Showing,
+  day: Int,
+) {
+  require clip.layers.has(layer) and request.showings.has(showing)
+  require showing.days.first <= day <= showing.days.last
+  require every it in layer.agreements { it.term.last < day or day < it.term.first }
+  claim not is_offered(clip, request, layer)
+
+  prove not rights.is_permitted(layer.agreements, showing.country, showing.outlet, day)
+
+  offered_only_if_permitted(clip, request, layer)
+}
+
+pub proof fn nothing_is_offered_where_nobody_agreed(
+  clip: Clip,
+  request: Request,
+  layer: Layer,
+  showing: Showing,
+) {
+  require clip.layers.has(layer) and request.showings.has(showing)
+  require every it in layer.agreements {
+    not it.countries.has(showing.country) or not it.outlets.has(showing.outlet)
+  }
+
+  claim not is_offered(clip, request, layer)
+
+  prove not rights.is_permitted(
+    layer.agreements, showing.country, showing.outlet, showing.days.first,
+  )
+
+  offered_only_if_permitted(clip, request, layer)
+}
+
+proof fn offered_only_if_permitted(clip: Clip, request: Request, layer: Layer) {
+  require clip.layers.has(layer)
+  claim if is_offered(clip, request, layer) {
+    rights.is_always_permitted(layer.agreements, request.showings)
+  }
+}

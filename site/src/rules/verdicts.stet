@@ -1,0 +1,109 @@
+// Whether a clip has a long enough cleared stretch, and if not, what's in the way.
+import ./clearance { Request, may_air_all }
+import ./clips { Clip, Layer, Sound }
+import ./rights
+import ./spans { Span }
+
+// A window of the wanted length, and the material in it that lacks permission.
+pub data Miss { window: Span, blockers: List<Layer> }
+
+pub type Verdict =
+  | ready(Span)
+  | if_muted(Span)
+  | blocked(Miss)
+  // No permission would help, since there isn't enough logged footage in one piece.
+  | too_short
+
+spec fn has_stretch(clip: Clip, request: Request, sound: Sound) -> Bool {
+  any span: Span {
+    span.length() >= request.seconds and may_air_all(clip, request, sound, span)
+  }
+}
+
+pub fn judge(clip: Clip, request: Request) -> Verdict {
+  claim if result is :ready(span) {
+    span.length() >= request.seconds and may_air_all(clip, request, :kept, span)
+  }
+
+  claim if result is :if_muted(span) {
+    span.length() >= request.seconds and may_air_all(clip, request, :muted, span)
+  }
+
+  // No usable clip is left off the shortlist, or muted for no reason.
+  claim if has_stretch(clip, request, :kept) { result is :ready(_) }
+  claim if has_stretch(clip, request, :muted) { result is :ready(_) | :if_muted(_) }
+  claim if result is :blocked(miss) {
+    is_explained(clip, request, miss) and not miss.blockers.is_empty()
+  }
+
+  if clearance.longest_stretch(clip, request, :kept) is some(span)
+      and span.length() >= request.seconds {
+    return :ready(span)
+  }
+
+  if clearance.longest_stretch(clip, request, :muted) is some(span)
+      and span.length() >= request.seconds {
+    return :if_muted(span)
+  }
+
+  :blocked(closest_miss(clip, request) else return :too_short)
+}
+
+spec fn blocks(layer: Layer, request: Request, sound: Sound, window: Span) -> Bool {
+  layer.is_aired(sound)
+    and layer.is_within(window)
+    and not rights.is_always_permitted(layer.agreements, request.showings)
+}
+
+// The material in a window that lacks some permission.
+pub fn blockers(clip: Clip, request: Request, sound: Sound, window: Span) -> List<Layer> {
+  claim every layer in result {
+    clip.layers.has(layer) and blocks(layer, request, sound, window)
+  }
+
+  claim every layer in clip.layers {
+    if blocks(layer, request, sound, window) { result.has(layer) }
+  }
+
+  clearance.uncleared_layers(clip, request, sound).filter(layer => layer.is_within(window))
+}
+
+spec fn is_explained(clip: Clip, request: Request, miss: Miss) -> Bool {
+  miss.window.length() == request.seconds
+    and clip.has_footage_throughout(miss.window)
+    and miss.blockers == blockers(clip, request, :kept, miss.window)
+}
+
+// The window that needs the fewest permissions to air with its sound. Of those, it's the one with
+// the fewest days missing, and then the earliest.
+pub fn closest_miss(clip: Clip, request: Request) -> Miss? {
+  claim if result is some(miss) { is_explained(clip, request, miss) }
+
+  shortfalls = clearance.uncleared_layers(clip, request, :kept)
+    .map(layer => (layer, days_short(layer, request)))
+  window = try logged_windows(clip, request).min_by(candidate => {
+    inside = shortfalls.filter(((layer, _)) => layer.is_within(candidate))
+    (inside.size, inside.sum(((_, days)) => days))
+  })
+
+  Miss { window, blockers: blockers(clip, request, :kept, window) }
+}
+
+fn logged_windows(clip: Clip, request: Request) -> List<Span> {
+  claim every window in result {
+    window.length() == request.seconds and clip.has_footage_throughout(window)
+  }
+
+  var windows = List<Span>()
+  for to in request.seconds..=clip.length {
+    window = Span { from: to - request.seconds, to }
+    if clip.has_footage_throughout(window) { windows.push(window) }
+  }
+
+  windows
+}
+
+// How much permission a layer lacks, counting a day once for each country and outlet.
+pub fn days_short(layer: Layer, request: Request) -> Int {
+  rights.missing(layer.agreements, request.showings).sum(gap => gap.days.count())
+}
