@@ -1,0 +1,100 @@
+// What the producer has entered so far, and the request that it stands for.
+import time { Date }
+import ./clearance { Request }
+import ./clips { Length }
+import ./days { Days }
+import ./rights { Country, Outlet, Showing }
+
+// A date is none while its field is blank.
+pub data Dates { first: Date?, last: Date? }
+
+// An outlet runs for the search's dates, unless it has its own, as a single broadcast might.
+pub data Booking { outlet: Outlet, own_dates: Dates? = none }
+
+pub data Search {
+  words: Text,
+  seconds: Int?,
+  countries: List<Country>,
+  bookings: List<Booking>,
+  dates: Dates,
+}
+
+// The brief's search, which the page opens with.
+pub const example = Search {
+  words: "harbor",
+  seconds: 20,
+  countries: [:norway, :sweden, :denmark, :finland, :iceland],
+  bookings: [Booking { outlet: :tv }, Booking { outlet: :streaming }],
+  dates: Dates { first: Date.of(2027, 3, 1), last: Date.of(2028, 2, 29) },
+}
+
+pub table Problem | advice: Str {
+  no_length       | "Say how many seconds you need, from 1 up."
+  no_country      | "Choose at least one country."
+  no_outlet       | "Choose at least one outlet."
+  no_date         | "Give both a first day and a last day."
+  backward_dates  | "The last day can’t come before the first."
+}
+
+pub fn Dates.days(self) -> Days {
+  claim if succeeds {
+    @first?.day_number() == result.first and @last?.day_number() == result.last
+  }
+
+  (some(first), some(last)) = (@first, @last) else fail Problem.no_date
+  Days.between(first, last) else fail Problem.backward_dates
+}
+
+pub fn Search.dates_of(self, booking: Booking) -> Dates { booking.own_dates else @dates }
+
+spec fn Search.is_for(self, showing: Showing, booking: Booking) -> Bool {
+  dates = if booking.own_dates is some(own) { own } else { @dates }
+  showing.outlet == booking.outlet
+    and dates.first?.day_number() == showing.days.first
+    and dates.last?.day_number() == showing.days.last
+}
+
+// One showing for each country on each outlet.
+pub fn Search.request(self) -> Request {
+  claim if succeeds { @seconds == result.seconds }
+
+  // Nothing that was asked for goes unchecked.
+  claim if succeeds {
+    every booking in @bookings {
+      every country in @countries {
+        any showing in result.showings { showing.country == country and @is_for(showing, booking) }
+      }
+    }
+  }
+
+  claim if succeeds {
+    every showing in result.showings {
+      @countries.has(showing.country) and any booking in @bookings { @is_for(showing, booking) }
+    }
+  }
+
+  seconds = Length.of(@seconds else 0) else fail Problem.no_length
+  if @countries.is_empty() { fail Problem.no_country }
+  var showings = List<Showing>()
+  for booking in @bookings {
+    wanted = @dates_of(booking).days()
+    showings += @countries.map(country => Showing { country, outlet: booking.outlet, days: wanted })
+  }
+
+  if showings.is_empty() { fail Problem.no_outlet }
+  Request { showings, seconds }
+}
+
+pub fn Search.booking(self, outlet: Outlet) -> Booking? {
+  @bookings.first_where(booking => booking.outlet == outlet)
+}
+
+pub fn Search.without_outlet(self, outlet: Outlet) -> Search {
+  Search { ..self, bookings: @bookings.filter(booking => booking.outlet != outlet) }
+}
+
+// Adds the booking, in place of any other for its outlet.
+pub fn Search.with_booking(self, booking: Booking) -> Search {
+  bookings = @without_outlet(booking.outlet).bookings + [booking]
+  Search { ..self, bookings: bookings.sorted_by(it => Int(it.outlet)) }
+}
