@@ -1,0 +1,49 @@
+// Finds the clips that match some words, and sorts them by how near they are to airing.
+import text_search
+import ./clearance { Request }
+import ./clips { Clip }
+import ./verdicts { Verdict }
+
+// The brief doesn't say how near a near miss is. Two letters are still worth writing.
+const most_blockers_in_near_miss = 2
+
+pub type Group = ready | if_muted | near_miss | far_off
+
+pub data Finding { clip: Clip, verdict: Verdict }
+
+pub fn Finding.group(self) -> Group {
+  match @verdict {
+    :ready(_) => :ready
+    :if_muted(_) => :if_muted
+    :blocked(miss) if miss.blockers.size <= most_blockers_in_near_miss => :near_miss
+    else => :far_off
+  }
+}
+
+// Each word has to be somewhere in the clip's description.
+pub fn matches(clip: Clip, words: Str) -> Bool {
+  titles = clip.layers.map(layer => layer.title).join(" ")
+  description = "{clip.title} {clip.place} {clip.year} {clip.keywords} {titles}"
+  words.replace(",", " ").split(' ').all(word => text_search.contains(description, word))
+}
+
+pub fn find(archive: [Clip], words: Str, request: Request) -> List<Finding> {
+  claim every finding in result { finding.verdict == verdicts.judge(finding.clip, request) }
+  claim every clip in archive { result.any(it => it.clip == clip) == matches(clip, words) }
+
+  archive
+    .filter(clip => matches(clip, words))
+    .map(clip => Finding { clip, verdict: verdicts.judge(clip, request) })
+    .sorted_by(finding => rank(finding.verdict, request))
+}
+
+// Longer stretches come first, and then the misses that have the least left to clear.
+fn rank(verdict: Verdict, request: Request) -> (Int, Int, Int) {
+  match verdict {
+    :ready(span) => (0, -span.length(), 0)
+    :if_muted(span) => (1, -span.length(), 0)
+    :blocked(miss) =>
+      (2, miss.blockers.size, miss.blockers.sum(it => verdicts.days_short(it, request)))
+    :too_short => (3, 0, 0)
+  }
+}

@@ -1,0 +1,78 @@
+import time { Date }
+import ../archive/archive
+import ./clips { Layer }
+import ./rights { Country, Outlet }
+import ./search { Booking, Dates, Search }
+
+fn ids(words: Str, group: Group) -> Text {
+  found = find(archive.all, words, search.example.request())
+  found.filter(it => it.group() == group).map(it => it.clip.id).join(" ")
+}
+
+test "the brief's search sorts the harbor clips into four groups" {
+  expect ids("harbor", :ready) == "bergen gothenburg torshavn"
+  expect ids("harbor", :if_muted) == "helsinki alesund"
+  expect ids("harbor", :near_miss) == "copenhagen stockholm reykjavik oslo aarhus"
+  expect ids("harbor", :far_off) == "tromso skagen"
+}
+
+test "every word has to match, whatever its case or accents" {
+  expect ids("  HARBOUR,  torshavn ", :ready) == "torshavn"
+  expect ids("tromso", :far_off) == "tromso"
+  expect ids("harbor camel", :ready) == ""
+  expect find(archive.all, "", search.example.request()).size == 18
+}
+
+// The slow model looks up each country, outlet and calendar day by itself.
+fn model_is_licensed(layer: Layer, countries: [Country], outlets: [Outlet], dates: [Date]) -> Bool {
+  dates.all(date => {
+    day = date.day_number()
+    running = layer.agreements.filter(it => it.term.first <= day <= it.term.last)
+    countries.all(
+      country => outlets.all(
+        outlet => running.any(it => it.countries.has(country) and it.outlets.has(outlet))
+      )
+    )
+  })
+}
+
+fn model_longest(clip: Clip, unlicensed: [Layer]) -> Int {
+  var longest = 0, run = 0
+  for second in 0..clip.length {
+    here = clip.layers.filter(layer => layer.spans.any(span => span.from <= second < span.to))
+    is_clear = here.any(it => it.kind == :footage) and not here.any(it => unlicensed.has(it))
+    run = if is_clear { run + 1 } else { 0 }
+    longest = max(longest, run)
+  }
+
+  longest
+}
+
+type DayCount = Int where 0 <= it <= 400
+type Seconds = Int where 1 <= it <= 60
+
+test "verdicts on the archive agree with a day-by-day model" (
+  pick: u8,
+  countries: [Country; 2],
+  outlets: [Outlet; 2],
+  wait: DayCount,
+  run: DayCount,
+  seconds: Seconds,
+) {
+  clip = archive.all[Int(pick) % archive.all.size]
+  first = Date.from_day_number(Date { year: 2027, month: 1, day: 1 }.day_number() + wait)
+  last = Date.from_day_number(first.day_number() + run)
+  bookings = outlets.map(outlet => Booking { outlet })
+  asked = Search { words: "", seconds, countries, bookings, dates: Dates { first, last } }
+
+  unlicensed =
+    clip.layers.filter(it => not model_is_licensed(it, countries, outlets, first.through(last)))
+  with_sound = model_longest(clip, unlicensed)
+  muted =
+    model_longest(clip, unlicensed.filter(it => it.kind is :footage | :artwork | :performance))
+  match verdicts.judge(clip, asked.request()) {
+    :ready(span) => expect span.length() == with_sound and with_sound >= seconds
+    :if_muted(span) => expect span.length() == muted and with_sound < seconds <= muted
+    else => expect muted < seconds
+  }
+}
