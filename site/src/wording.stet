@@ -1,0 +1,73 @@
+// Puts seconds, days and missing permissions into words.
+import time { Date, DayNumber }
+import ./rules/clearance { Request }
+import ./rules/clips { Layer }
+import ./rules/days { Days }
+import ./rules/rights { Country, Outlet, Showing }
+import ./rules/spans { Span }
+
+pub fn timecode(second: Int) -> Text { "{second / 60}:{(second % 60).zero_pad(2)}" }
+
+pub fn span(seconds: Span) -> Text { "{timecode(seconds.from)}–{timecode(seconds.to)}" }
+
+pub fn seconds(count: Int) -> Text { count.with_noun("second", "seconds") }
+
+pub fn day(number: DayNumber) -> Text {
+  date = Date.from_day_number(number)
+  "{date.day} {time.month_names[date.month - 1].first_bytes(3)} {date.year}"
+}
+
+pub fn period(run: Days) -> Text {
+  if run.count() == 1 { return "on {day(run.first)}" }
+  "from {day(run.first)} to {day(run.last)}"
+}
+
+// Gives "a", "a and b" or "a, b and c".
+pub fn series(items: [Text]) -> Text {
+  if items.size <= 1 { return items.join("") }
+  "{items[..items.size - 1].join(", ")} and {items[items.size - 1]}"
+}
+
+// Each of these outlets, in each of these countries, on each of these days.
+data Bundle { outlets: List<Outlet>, countries: List<Country>, days: Days }
+
+// Outlets share a bundle only if their countries and days are the same, so that a bundle never
+// implies a showing that isn't in the list.
+fn bundles(list: [Showing]) -> List<Bundle> {
+  var countries_for = Map<(Outlet, Days), List<Country>>()
+  for it in list {
+    countries_for.get_or_insert((it.outlet, it.days), []).push(it.country)
+  }
+
+  var outlets_for = Map<(List<Country>, Days), List<Outlet>>()
+  for (outlet, run), countries in countries_for {
+    outlets_for.get_or_insert((countries, run), []).push(outlet)
+  }
+
+  outlets_for.map(((countries, run), outlets) => Bundle { outlets, countries, days: run })
+}
+
+// Gives phrases such as "streaming in Norway and Sweden on 1 Sep 2027".
+pub fn showings(list: [Showing]) -> List<Text> {
+  bundles(list).map(bundle => phrase(bundle, series(bundle.countries.map(it => Text(it.label)))))
+}
+
+fn phrase(bundle: Bundle, places: Str) -> Text {
+  "{series(bundle.outlets.map(it => Text(it.noun)))} in {places} {period(bundle.days)}"
+}
+
+// A sentence for each permission that a layer lacks.
+pub fn shortfall(layer: Layer, request: Request) -> List<Text> {
+  if layer.agreements.is_empty() { return ["No permission is on record."] }
+  asked = Set.of(request.showings.map(it => it.country)).size
+  bundles(rights.missing(layer.agreements, request.showings)).map(bundle => {
+    places = if bundle.countries.size == asked and asked > 2 {
+      "all {asked} countries"
+    } else {
+      series(bundle.countries.map(it => Text(it.label)))
+    }
+
+    opening = if bundle.days.count() == 1 { "One day short:" } else { "Not cleared for" }
+    "{opening} {phrase(bundle, places)}."
+  })
+}

@@ -1,0 +1,35 @@
+import ./rules/samples { agreement, showing, unlicensed }
+
+expect span(Span { from: 9, to: 72 }) == "0:09–1:12"
+expect series([]) == "" and series(["a"]) == "a" and series(["a", "b", "c"]) == "a, b and c"
+
+test "bundles stand for just the showings that went into them" (
+  picks: List<(Country, Outlet, Bool)>,
+) {
+  list = picks.map(
+    ((country, outlet, is_long)) => showing(country, outlet, 0, if is_long { 9 } else { 0 })
+  )
+  implied = bundles(list)
+    .flat_map(it => it.outlets.flat_map(outlet => it.countries.map(country => Showing {
+      country,
+      outlet,
+      days: it.days,
+    })))
+
+  expect Set.of(implied) == Set.of(list)
+}
+
+test "each separate gap gets its own sentence" {
+  agreements = [agreement([:norway], [:tv], 0, 3), agreement([:norway], [:tv], 5, 40)]
+  layer = Layer { ..unlicensed(:music, 0, 1), agreements }
+  request = Request {
+    showings: [showing(:norway, :tv, 0, 31), showing(:sweden, :tv, 0, 31)],
+    seconds: 1,
+  }
+
+  expect shortfall(layer, request) == [
+    "One day short: television in Norway on 5 Jan 1970.",
+    "Not cleared for television in Sweden from 1 Jan 1970 to 1 Feb 1970.",
+  ]
+  expect shortfall(unlicensed(:music, 0, 1), request) == ["No permission is on record."]
+}
