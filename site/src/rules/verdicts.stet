@@ -14,6 +14,15 @@ pub type Verdict =
   // No permission would help, since there isn't enough logged footage in one piece.
   | too_short
 
+// The part of the clip that the verdict is about.
+pub fn Verdict.span(self) -> Span? {
+  match self {
+    :ready(span) | :if_muted(span) => span
+    :blocked(miss) => miss.window
+    :too_short => none
+  }
+}
+
 spec fn has_stretch(clip: Clip, request: Request, sound: Sound) -> Bool {
   any span: Span {
     span.length() >= request.seconds and may_air_all(clip, request, sound, span)

@@ -1,0 +1,23 @@
+.result {
+  position: relative;
+  display: flex;
+  align-items: start;
+  gap: 1.1rem;
+  padding: .75rem 1.1rem .75rem .75rem;
+  border: 1px solid var(--border);
+  border-radius: 12px;
+  background: var(--card);
+}
+
+.about { display: grid; flex: 1; gap: .7rem; min-width: 0; padding-block: .2rem }
+.about header { display: flex; flex-wrap: wrap; align-items: baseline; gap: 0 .8rem }
+.about header p { color: var(--muted-foreground); font-size: .82rem }
+h3 { font-size: 1.15rem }
+
+.outcome { color: var(--muted-foreground) }
+.outcome strong { color: var(--tone); font-size: 1rem }
+.gain { color: var(--if-muted) }
+
+.blockers { display: grid; gap: .3rem; margin: 0; padding: 0; font-size: .875rem }
+.blockers li { display: flex; gap: .5rem; margin: 0 }
+.blockers :global(svg) { flex: none; margin-top: .2em; color: var(--tone) }

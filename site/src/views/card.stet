@@ -1,0 +1,87 @@
+// One clip in the results.
+import icons { Icon }
+import ../rules/clearance { Request }
+import ../rules/clips { Clip, Layer }
+import ../rules/shortlist { Finding }
+import ../rules/spans { Span }
+import ../rules/verdicts { Verdict }
+import ../wording
+import ./strip { Strip }
+
+pub view Card(finding: Finding, request: Request) {
+  clip = finding.clip
+
+  <article class="result" id="clip-{clip.id}">
+    <div class="about">
+      <header>
+        <h3>{clip.title}</h3>
+        <p>"{clip.place} · {clip.year}"</p>
+      </header>
+      <Strip clip={clip} request={request} marked={finding.verdict.span()}/>
+      <Outcome clip={clip} verdict={finding.verdict} request={request}/>
+    </div>
+  </article>
+}
+
+view Outcome(clip: Clip, verdict: Verdict, request: Request) {
+  live with_sound = spans.length_of(clearance.longest_stretch(clip, request, :kept))
+  live muted = spans.length_of(clearance.longest_stretch(clip, request, :muted))
+
+  <p class="outcome">
+    match verdict {
+      :ready(span) => {
+        <strong>"{span.length()} s cleared"</strong>" at {wording.span(span)}."
+      }
+      :if_muted(span) => {
+        <strong>"{span.length()} s if muted"</strong>
+        " at {wording.span(span)}, against {@with_sound} s with sound."
+      }
+      :blocked(miss) => {
+        <strong>"{miss.blockers.size.with_noun("permission", "permissions")} away"</strong>
+        " at {wording.span(miss.window)}. The longest cleared stretch is {@with_sound} s."
+      }
+      :too_short => {
+        <strong>"Too short."</strong>
+        " It doesn’t have {request.seconds} s of logged footage in one piece."
+      }
+    }
+    if verdict is :ready(_) | :blocked(_) and @muted > @with_sound {
+      <span class="gain">" Muting makes it {@muted} s."</span>
+    }
+  </p>
+  match verdict {
+    :if_muted(span) => <Blockers
+      layers={verdicts.blockers(clip, request, :kept, span)}
+      request={request}
+    />
+    :blocked(miss) => <Blockers layers={miss.blockers} request={request}/>
+    else => {}
+  }
+}
+
+pub view Blockers(layers: [Layer], request: Request) {
+  <ul class="blockers">
+    for layer in layers {
+      <li>
+        <KindIcon layer={layer}/>
+        <span>
+          <b>{layer.title}</b>
+          " ({layer.kind.label.lower_ascii()}). {wording.shortfall(layer, request).join(" ")}"
+        </span>
+      </li>
+    }
+  </ul>
+}
+
+pub view KindIcon(layer: Layer) {
+  name = match layer.kind {
+    :footage => icons.film
+    :artwork => icons.palette
+    :performance => icons.drama
+    :music => icons.music
+    :voice => icons.mic
+    :ambience => icons.audio_lines
+  }
+
+  <Icon name={name}/>
+}

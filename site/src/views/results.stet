@@ -1,0 +1,48 @@
+// The shortlist, and the clips that missed it.
+import ../archive/archive
+import ../rules/clearance { Request }
+import ../rules/shortlist { Finding, Group }
+import ../wording
+import ./card { Card }
+import ./strip
+
+table heading(group: Group) -> (Str, Str) {
+  :ready     => ("Ready to air", "Long enough, sound and all.")
+  :if_muted  => ("Ready if muted", "Only the sound is in the way.")
+  :near_miss => ("Near misses", "One or two permissions away.")
+  :far_off   => ("Out of reach", "Too short, or three or more permissions away.")
+}
+
+pub view Results(words: Str, request: Request) {
+  live findings = shortlist.find(archive.all, words, request)
+
+  <header class="lead">
+    <h1 aria-live="polite">{headline(@findings, request)}</h1>
+    <Purpose request={request}/>
+    if not @findings.is_empty() { <strip.Legend/> }
+  </header>
+  for group in Group.all {
+    members = @findings.filter(it => it.group() == group)
+    if members.is_empty() { continue }
+    (title, meaning) = heading(group)
+    <section class="group group-{group.name}">
+      <header>
+        <h2>"{title} "<span class="count">{members.size}</span></h2>
+        <p>{meaning}</p>
+      </header>
+      for finding in members key finding.clip.id { <Card finding={finding} request={request}/> }
+    </section>
+  }
+}
+
+fn headline(findings: [Finding], request: Request) -> Text {
+  if findings.is_empty() { return "No clips match those words" }
+  ready = findings.count(it => it.group() == :ready)
+  total = findings.size.with_noun("clip", "clips")
+  verb = if ready == 1 { "has" } else { "have" }
+  "{ready} of {total} {verb} {wording.seconds(request.seconds)} you can air"
+}
+
+pub view Purpose(request: Request) {
+  <p class="purpose">"For {wording.showings(request.showings).join("; and for ")}."</p>
+}

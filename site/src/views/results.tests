@@ -1,0 +1,55 @@
+import test_tabs { css, open_tab }
+
+with test_tabs
+
+test "the page opens on the brief's search, with the longest stretches first" {
+  tab = open_tab("/")
+  expect tab.texts(css("h1")) == ["3 of 12 clips have 20 seconds you can air"]
+  expect tab.texts(css(".group h2"))
+    == ["Ready to air 3", "Ready if muted 2", "Near misses 5", "Out of reach 2"]
+  expect tab.texts(css(".group-ready .outcome")) == [
+    "32 s cleared at 0:14–0:46. Muting makes it 46 s.",
+    "28 s cleared at 0:12–0:40. Muting makes it 40 s.",
+    "20 s cleared at 0:00–0:20.",
+  ]
+}
+
+test "a clip that needs muting says what that frees, and which sound is to blame" {
+  tab = open_tab("/")
+  expect tab.texts(css("#clip-helsinki .outcome"))
+    == ["50 s if muted at 0:00–0:50, against 9 s with sound."]
+  expect tab.texts(css(".group-if_muted .blockers li")) == [
+    "Pack Ice Suite (music). Not cleared for streaming in Norway, Denmark and Iceland "
+      + "from 1 Mar 2027 to 29 Feb 2028.",
+    "Unnamed announcer (voice off camera). No permission is on record.",
+  ]
+}
+
+test "each near miss names the permission that blocks it" {
+  expect open_tab("/").texts(css(".group-near_miss .blockers li")) == [
+    "Canal tracking shot (footage). One day short: streaming in all 5 countries on 1 Sep 2027.",
+    "Chase boat camera (footage). One day short: television and streaming in all 5 countries "
+      + "on 29 Feb 2028.",
+    "Long lens on the swell (footage). Not cleared for television and streaming in Iceland "
+      + "from 1 Mar 2027 to 29 Feb 2028.",
+    "Street fiddler (performance on camera). No permission is on record.",
+    "Sun Fish mural (artwork in shot). Not cleared for streaming in all 5 countries "
+      + "from 1 Mar 2027 to 31 May 2027.",
+    "Concrete Summer (music). Not cleared for streaming in all 5 countries "
+      + "from 1 Mar 2027 to 29 Feb 2028.",
+  ]
+}
+
+test "a strip accounts for every second, and brackets the stretch" {
+  tab = open_tab("/")
+  expect tab.texts(css("#clip-bergen .segment")) == [
+    "Cleared if muted 0:00–0:14",
+    "Cleared 0:14–0:46",
+    "Not cleared 0:46–0:54",
+    "Cleared 0:54–1:04",
+  ]
+  whole = tab.bounding_box(css("#clip-bergen .strip"))
+  bracket = tab.bounding_box(css("#clip-bergen .bracket"))
+  expect (64.0 * (bracket.x - whole.x) / whole.width).round() == 14.0
+  expect (64.0 * bracket.width / whole.width).round() == 32.0
+}
