@@ -47,6 +47,9 @@ h3 { font-weight: 500 }
   vertical-align: .15em;
 }
 
+.search { grid-area: search; border-right: 1px solid var(--border); background: var(--sidebar) }
+.search > * { position: sticky; top: 0; max-height: 100dvh; padding: 1.25rem; overflow-y: auto }
+
 main {
   grid-area: main;
   display: grid;

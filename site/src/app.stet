@@ -1,15 +1,25 @@
 import widgets/tooltips
-import ./rules/search
+import ./desk
 import ./views/results { Results }
-
-const request = search.example.request() catch _ { panic("the example is complete") }
+import ./views/search_form { SearchForm }
 
 view Page() {
   <div class="app dark">
     <header class="masthead">
       <span class="wordmark">"Clips We Can "<span class="lamp">"Air"</span></span>
     </header>
-    <main><Results words={search.example.words} request={request}/></main>
+    <aside class="search" aria-label="Search"><SearchForm/></aside>
+    <main>
+      match desk.status {
+        :complete(request) => <Results words={desk.asked.words} request={request}/>
+        :unfinished(problem) => {
+          <header class="lead" role="status">
+            <h1>{problem.advice}</h1>
+            <p class="purpose">"Nothing counts as cleared until the search is complete."</p>
+          </header>
+        }
+      }
+    </main>
     <tooltips.Tooltips/>
   </div>
 }

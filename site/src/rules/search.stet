@@ -13,7 +13,7 @@ pub data Booking { outlet: Outlet, own_dates: Dates? = none }
 
 pub data Search {
   words: Text,
-  seconds: Int?,
+  seconds: Text,
   countries: List<Country>,
   bookings: List<Booking>,
   dates: Dates,
@@ -22,14 +22,14 @@ pub data Search {
 // The brief's search, which the page opens with.
 pub const example = Search {
   words: "harbor",
-  seconds: 20,
+  seconds: "20",
   countries: [:norway, :sweden, :denmark, :finland, :iceland],
   bookings: [Booking { outlet: :tv }, Booking { outlet: :streaming }],
   dates: Dates { first: Date.of(2027, 3, 1), last: Date.of(2028, 2, 29) },
 }
 
 pub table Problem | advice: Str {
-  no_length       | "Say how many seconds you need, from 1 up."
+  no_length       | "Say how many whole seconds you need, from 1 up."
   no_country      | "Choose at least one country."
   no_outlet       | "Choose at least one outlet."
   no_date         | "Give both a first day and a last day."
@@ -45,7 +45,17 @@ pub fn Dates.days(self) -> Days {
   Days.between(first, last) else fail Problem.backward_dates
 }
 
-pub fn Search.dates_of(self, booking: Booking) -> Dates { booking.own_dates else @dates }
+// The same first day, and the last day of a term of so many months.
+pub fn Dates.lasting(self, months: Int) -> Dates? {
+  first = try @first
+  anniversary = try first.plus_months(months)
+
+  // A month that's too short to have the anniversary belongs to the term in full.
+  last = if anniversary.day < first.day { anniversary } else { try anniversary.plus_days(-1) }
+  Dates { first, last }
+}
+
+fn Search.dates_of(self, booking: Booking) -> Dates { booking.own_dates else @dates }
 
 spec fn Search.is_for(self, showing: Showing, booking: Booking) -> Bool {
   dates = if booking.own_dates is some(own) { own } else { @dates }
@@ -56,7 +66,7 @@ spec fn Search.is_for(self, showing: Showing, booking: Booking) -> Bool {
 
 // One showing for each country on each outlet.
 pub fn Search.request(self) -> Request {
-  claim if succeeds { @seconds == result.seconds }
+  claim if succeeds { @seconds.to_int() == result.seconds }
 
   // Nothing that was asked for goes unchecked.
   claim if succeeds {
@@ -73,7 +83,7 @@ pub fn Search.request(self) -> Request {
     }
   }
 
-  seconds = Length.of(@seconds else 0) else fail Problem.no_length
+  seconds = Length.of(@seconds.to_int() else 0) else fail Problem.no_length
   if @countries.is_empty() { fail Problem.no_country }
   var showings = List<Showing>()
   for booking in @bookings {

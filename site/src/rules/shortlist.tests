@@ -63,7 +63,13 @@ test "verdicts on the archive agree with a day-by-day model" (
   first = Date.from_day_number(Date { year: 2027, month: 1, day: 1 }.day_number() + wait)
   last = Date.from_day_number(first.day_number() + run)
   bookings = outlets.map(outlet => Booking { outlet })
-  asked = Search { words: "", seconds, countries, bookings, dates: Dates { first, last } }
+  asked = Search {
+    words: "",
+    seconds: "{seconds}",
+    countries,
+    bookings,
+    dates: Dates { first, last },
+  }
 
   unlicensed =
     clip.layers.filter(it => not model_is_licensed(it, countries, outlets, first.through(last)))

@@ -2,6 +2,8 @@
 import ../archive/archive
 import ../rules/clearance { Request }
 import ../rules/shortlist { Finding, Group }
+import ../desk
+import ../rules/search { Search }
 import ../wording
 import ./card { Card }
 import ./strip
@@ -19,7 +21,13 @@ pub view Results(words: Str, request: Request) {
   <header class="lead">
     <h1 aria-live="polite">{headline(@findings, request)}</h1>
     <Purpose request={request}/>
-    if not @findings.is_empty() { <strip.Legend/> }
+    if @findings.is_empty() {
+      <button on.click={desk.ask(Search { ..desk.asked, words: "" })}>
+        "Search the whole archive"
+      </button>
+    } else {
+      <strip.Legend/>
+    }
   </header>
   for group in Group.all {
     members = @findings.filter(it => it.group() == group)
