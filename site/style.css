@@ -12,8 +12,10 @@
   --blocked-pattern: repeating-linear-gradient(135deg, #a8453f 0 3px, #4d2528 3px 7px);
 }
 
+h1, h2, h3, p { margin: 0 }
+h1, h2 { font-family: var(--font-heading) }
 h1 { font-size: clamp(1.6rem, 3vw, 2.2rem); font-weight: 500; line-height: 1.15 }
-h2 { font-size: 1.35rem; font-weight: 500 }
+h2 { font-size: 1.45rem; font-weight: 500 }
 h3 { font-weight: 500 }
 
 .app {

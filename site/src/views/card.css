@@ -9,6 +9,17 @@
   background: var(--card);
 }
 
+.still { position: relative; flex: none; width: 12.5rem; border-radius: 7px; overflow: hidden }
+
+.length {
+  position: absolute;
+  inset: auto .35rem .35rem auto;
+  padding: 0 .35rem;
+  border-radius: 4px;
+  background: #000b;
+  font-size: .75rem;
+}
+
 .about { display: grid; flex: 1; gap: .7rem; min-width: 0; padding-block: .2rem }
 .about header { display: flex; flex-wrap: wrap; align-items: baseline; gap: 0 .8rem }
 .about header p { color: var(--muted-foreground); font-size: .82rem }

@@ -1,5 +1,6 @@
 // One clip in the results.
 import icons { Icon }
+import ../pictures/frame { Frame }
 import ../rules/clearance { Request }
 import ../rules/clips { Clip, Layer }
 import ../rules/shortlist { Finding }
@@ -12,6 +13,10 @@ pub view Card(finding: Finding, request: Request) {
   clip = finding.clip
 
   <article class="result" id="clip-{clip.id}">
+    <div class="still">
+      <Frame clip={clip} time={still_time(finding)}/>
+      <span class="length">{wording.timecode(clip.length)}</span>
+    </div>
     <div class="about">
       <header>
         <h3>{clip.title}</h3>
@@ -21,6 +26,12 @@ pub view Card(finding: Finding, request: Request) {
       <Outcome clip={clip} verdict={finding.verdict} request={request}/>
     </div>
   </article>
+}
+
+// The still is from the middle of the part that the card is about.
+fn still_time(finding: Finding) -> F64 {
+  span = finding.verdict.span() else return 0.0
+  F64(span.from + span.to) / 2.0
 }
 
 view Outcome(clip: Clip, verdict: Verdict, request: Request) {

@@ -53,3 +53,10 @@ test "a strip accounts for every second, and brackets the stretch" {
   expect (64.0 * (bracket.x - whole.x) / whole.width).round() == 14.0
   expect (64.0 * bracket.width / whole.width).round() == 32.0
 }
+
+test "a still shows only what's in the stretch that its card is about" {
+  tab = open_tab("/")
+  expect tab.count(css("#clip-oslo .performer")) == 1
+  expect tab.count(css("#clip-bergen .performer")) == 0
+  expect tab.texts(css("#clip-bergen .length")) == ["1:04"]
+}

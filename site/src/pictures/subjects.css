@@ -1,0 +1,1 @@
+.afloat { filter: brightness(var(--exposure, 1)) }
