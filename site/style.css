@@ -66,3 +66,5 @@ main {
 
 .lead { display: grid; justify-items: start; gap: .5rem }
 .purpose { color: var(--muted-foreground) }
+.lead h1:focus { outline: none }
+.back { display: flex; align-items: center; gap: .3rem; text-decoration: none }

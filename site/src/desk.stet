@@ -9,10 +9,17 @@ pub type Status = complete(Request) | unfinished(Problem)
 
 pub live asked = address.read(name => router.query(name))
 pub live status = status_of(@asked)
+pub live request: Request? = if @status is :complete(complete) { complete } else { none }
 pub live page = router.query("page") else ""
+
+// A screen takes the focus when a link leads to it, but not while the search is being typed.
+pub live has_just_moved = router.arrival == :pushed
 
 fn status_of(entered: Search) -> Status {
   :complete(entered.request() catch problem { return :unfinished(problem) })
 }
 
 pub fn ask(next: Search) { router.replace(address.link(next, @page)) }
+
+// A link to another screen that keeps the search.
+pub fn link(to: Str) -> Href { address.link(@asked, to) }

@@ -3,6 +3,12 @@
 // As in an editing suite, `from` is the first second that's in it and `to` is the first that's not.
 pub data Span { from: Size, to: Size } where from < to
 
+// This is none if it would hold no seconds.
+pub fn Span.between(start: Int, end: Int) -> Span? {
+  (from, to) = (try Size.of(start), try Size.of(end))
+  if from < to { Span { from, to } } else { none }
+}
+
 pub fn Span.has(self, second: Int) -> Bool { @from <= second < @to }
 
 pub fn Span.length(self) -> Size { @to - @from }

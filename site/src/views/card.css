@@ -23,7 +23,12 @@
 .about { display: grid; flex: 1; gap: .7rem; min-width: 0; padding-block: .2rem }
 .about header { display: flex; flex-wrap: wrap; align-items: baseline; gap: 0 .8rem }
 .about header p { color: var(--muted-foreground); font-size: .82rem }
-h3 { font-size: 1.15rem }
+h3 { font-size: 1.1rem }
+h3 a { color: inherit; text-decoration: none }
+
+/* The title's link covers the whole card. */
+h3 a::after { content: ""; position: absolute; z-index: 1; inset: 0 }
+.result:hover { border-color: var(--tone) }
 
 .outcome { color: var(--muted-foreground) }
 .outcome strong { color: var(--tone); font-size: 1rem }

@@ -1,5 +1,6 @@
 // One clip in the results.
 import icons { Icon }
+import ../desk
 import ../pictures/frame { Frame }
 import ../rules/clearance { Request }
 import ../rules/clips { Clip, Layer }
@@ -19,7 +20,7 @@ pub view Card(finding: Finding, request: Request) {
     </div>
     <div class="about">
       <header>
-        <h3>{clip.title}</h3>
+        <h3><a href={desk.link(clip.id)}>{clip.title}</a></h3>
         <p>"{clip.place} · {clip.year}"</p>
       </header>
       <Strip clip={clip} request={request} marked={finding.verdict.span()}/>

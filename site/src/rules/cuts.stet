@@ -1,0 +1,26 @@
+// A piece of a clip that the producer has picked.
+import ./clearance { Request, may_air_all }
+import ./clips { Clip, Sound }
+import ./spans { Span }
+import ./verdicts { Verdict }
+
+pub data Cut { clip_id: Text, span: Span, sound: Sound }
+
+// The cut that a clip's card is about, or else the whole clip.
+pub fn suggest(clip: Clip, request: Request?) -> Cut {
+  verdict = request.map(it => verdicts.judge(clip, it)) else Verdict.too_short
+  span = verdict.span() else Span { from: 0, to: clip.length }
+  Cut { clip_id: clip.id, span, sound: if verdict is :if_muted(_) { :muted } else { :kept } }
+}
+
+pub type Fitness = usable | short | blocked
+
+pub fn Cut.fitness(self, clip: Clip, request: Request) -> Fitness {
+  claim (result == :blocked) == not may_air_all(clip, request, @sound, @span)
+  claim if result != :blocked {
+    (result == :usable) == (@span.to - @span.from >= request.seconds)
+  }
+
+  if not clearance.is_cleared(clip, request, @sound, @span) { return :blocked }
+  if @span.length() < request.seconds { :short } else { :usable }
+}

@@ -1,0 +1,58 @@
+import test_tabs { css, open_tab }
+
+with test_tabs
+
+test "a clip opens on the stretch that its card offered, and going back keeps the search" {
+  tab = open_tab("/?s=25")
+  tab.click("Morning at the old wharf")
+  expect tab.is_focused(css("h1"))
+  expect tab.texts(css(".extent")) == ["Your cut: 0:14–0:46, 32 seconds"]
+  expect tab.texts(css(".cut h2")) == ["Cleared to air"]
+  tab.click("All results")
+  expect tab.texts(css("h1")) == ["2 of 12 clips have 25 seconds you can air"]
+  tab.click("First ship through the ice")
+  expect tab.texts(css(".extent")) == ["Your cut: 0:00–0:50, 50 seconds"]
+  expect tab.texts(css(".cut h2")) == ["Cleared to air, muted"] and tab.is_checked("Mute the sound")
+}
+
+test "one second too many names its blocker, and muting only helps if that's a sound" {
+  tab = open_tab("/?page=bergen")
+  tab.type("In", "13")
+  expect tab.texts(css(".cut h2, .cut b")) == ["Not cleared", "Herring Waltz"]
+  tab.click("Mute the sound")
+  expect tab.texts(css(".cut h2, .cut b")) == ["Cleared to air, muted"]
+  tab.type("Out", "47")
+  expect tab.texts(css(".cut h2, .cut b")) == ["Not cleared", "Singing fishmonger"]
+  tab.click("Longest cleared stretch")
+  expect tab.texts(css(".extent")) == ["Your cut: 0:00–0:46, 46 seconds"]
+}
+
+test "a cut that's short, empty or unlogged says so" {
+  tab = open_tab("/?page=torshavn")
+  tab.type("In", "1")
+  expect tab.texts(css(".cut h2")) == ["Cleared, but 1 s short"]
+  tab.type("In", "20")
+  expect tab.texts(css(".cut h2")) == ["Nothing selected"]
+  tab.type("Out", "21")
+  expect tab.texts(css(".cut h2")) == ["Not cleared"]
+    and tab.has_text(css(".cut"), "no footage logged")
+}
+
+test "a trim outlasts a half-typed search, and is judged again by the new one" {
+  tab = open_tab("/?page=bergen")
+  tab.type("In", "5")
+  tab.type("Seconds in one piece", "")
+  tab.type("Seconds in one piece", "40")
+  expect tab.is_focused("Seconds in one piece")
+  tab.click("Streaming")
+  expect tab.texts(css(".extent, .cut h2")) == ["Your cut: 0:05–0:46, 41 seconds", "Cleared to air"]
+}
+
+test "each track shows where its material is, and whether it's cleared" {
+  tab = open_tab("/?page=alesund")
+  expect tab.texts(css(".piece"))
+    == ["Cleared 0:00–0:44", "Muted 0:00–0:44", "Muted 0:00–0:18", "Muted 0:26–0:44"]
+  tab.click("Mute the sound")
+  expect tab.texts(css(".piece"))
+    == ["Cleared 0:00–0:44", "Cleared 0:00–0:44", "Not cleared 0:00–0:18", "Not cleared 0:26–0:44"]
+}

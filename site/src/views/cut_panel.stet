@@ -1,0 +1,69 @@
+// Says whether the trimmed piece may be aired, and if not, why.
+import icons { Icon }
+import widgets/range_slider { Range }
+import ../rules/clearance { Request }
+import ../rules/clips { Clip, Sound }
+import ../rules/cuts { Cut }
+import ../rules/spans { Span }
+import ../rules/verdicts
+import ../wording
+import ./card { Blockers }
+
+pub view CutPanel(clip: Clip, request: Request, edit trim: Range, edit sound: Sound) {
+  live cut =
+    Span.between(@trim.low, @trim.high).map(span => Cut { clip_id: clip.id, span, sound: @sound })
+  live longest = clearance.longest_stretch(clip, request, @sound)
+
+  fn trim_to_longest() {
+    span = @longest else return
+    @trim = Range { low: span.from, high: span.to }
+  }
+
+  <section class="cut" aria-label="Your cut">
+    <div class="judgment" role="status">
+      if @cut is some(cut) {
+        <Judgment clip={clip} request={request} cut={cut}/>
+      } else {
+        <h2>"Nothing selected"</h2>
+        <p>"Pull the two handles under the timeline apart."</p>
+      }
+    </div>
+    <label>
+      <input
+        type="checkbox"
+        role="switch"
+        checked={@sound == :muted}
+        on.change={@sound = if checked { :muted } else { :kept }}
+      />
+      "Mute the sound"
+    </label>
+    <div class="row">
+      <button disabled={@longest is none} on.click={trim_to_longest()}>
+        <Icon name={icons.scissors}/>"Longest cleared stretch"
+      </button>
+    </div>
+  </section>
+}
+
+view Judgment(clip: Clip, request: Request, cut: Cut) {
+  length = cut.span.length()
+
+  <p class="extent">"Your cut: {wording.span(cut.span)}, {wording.seconds(length)}"</p>
+  match cut.fitness(clip, request) {
+    :usable => <h2 class="usable">
+      if cut.sound == :muted { "Cleared to air, muted" } else { "Cleared to air" }
+    </h2>
+    :short => <h2 class="short">"Cleared, but {request.seconds - length} s short"</h2>
+    :blocked => <h2 class="blocked">"Not cleared"</h2>
+  }
+  if cut.fitness(clip, request) == :blocked {
+    <Blockers layers={verdicts.blockers(clip, request, cut.sound, cut.span)} request={request}/>
+  } else {
+    <p>
+      "Everything in these seconds is permitted for every country, outlet and day you asked for."
+    </p>
+  }
+  if not clip.has_footage_throughout(cut.span) {
+    <p>"Some of these seconds have no footage logged, so they have no permission either."</p>
+  }
+}

@@ -1,0 +1,62 @@
+// A track for each piece of material in a clip, and the handles that trim it.
+import widgets/range_slider { Range }
+import ../rules/clearance { Request }
+import ../rules/clips { Clip, Layer, Sound }
+import ../rules/rights
+import ../rules/spans { Span }
+import ../wording
+import ./card { KindIcon }
+import ./strip { Bar, Legend, Strip, percent }
+
+pub view Timeline(clip: Clip, request: Request, sound: Sound, edit trim: Range) {
+  <section class="timeline" aria-label="Timeline">
+    <div class="lane ruler" aria-hidden="true">
+      for second in 0..=clip.length by 10 {
+        <span style.left="{percent(clip, second)}%">{wording.timecode(second)}</span>
+      }
+    </div>
+    <div class="tracks">
+      for layer in clip.layers {
+        <Track clip={clip} layer={layer} request={request} sound={sound}/>
+      }
+      <b class="name">"All together"</b>
+      <div class="lane"><Strip clip={clip} request={request}/></div>
+      <div class="overlay">
+        if Span.between(@trim.low, @trim.high) is some(span) {
+          <Bar clip={clip} span={span} class="selection"/>
+        }
+      </div>
+    </div>
+    <b class="name">"Trim"</b>
+    <div class="lane handles">
+      <range_slider.Slider
+        aria-label="Trim"
+        low_label="In"
+        high_label="Out"
+        max={clip.length}
+        value={edit @trim}
+      />
+    </div>
+    <div class="lane"><Legend/></div>
+  </section>
+}
+
+view Track(clip: Clip, layer: Layer, request: Request, sound: Sound) {
+  live is_cleared = rights.covers_all(layer.agreements, request.showings)
+  live state = if not layer.is_aired(sound) {
+    "Muted"
+  } else if @is_cleared {
+    "Cleared"
+  } else {
+    "Not cleared"
+  }
+
+  <span class="name" data-tip={layer.kind.label}><KindIcon layer={layer}/>{layer.title}</span>
+  <div class="lane track">
+    for span in layer.spans key span.from {
+      <Bar clip={clip} span={span} class="piece" data-state={@state} data-tip={wording.span(span)}>
+        {@state}<span class="sr-only">" {wording.span(span)}"</span>
+      </Bar>
+    }
+  </div>
+}
