@@ -5,6 +5,7 @@ import ../desk
 import ../rules/clips { Clip, Sound }
 import ../rules/cuts
 import ./cut_panel { CutPanel }
+import ./monitor { Monitor }
 import ./results { Purpose }
 import ./timeline { Timeline }
 
@@ -13,6 +14,7 @@ pub view ClipPage(clip: Clip) {
   live suggested = cuts.suggest(clip, desk.request)
   var trim = Range { low: @suggested.span.from, high: @suggested.span.to }
   var sound: Sound = @suggested.sound
+  var time = F64(@suggested.span.from)
 
   request = desk.request else return
 
@@ -24,7 +26,8 @@ pub view ClipPage(clip: Clip) {
     <Purpose request={request}/>
   </header>
   <div class="suite">
+    <Monitor clip={clip} request={request} sound={@sound} trim={@trim} time={edit @time}/>
     <CutPanel clip={clip} request={request} trim={edit @trim} sound={edit @sound}/>
-    <Timeline clip={clip} request={request} sound={@sound} trim={edit @trim}/>
+    <Timeline clip={clip} request={request} sound={@sound} time={@time} trim={edit @trim}/>
   </div>
 }

@@ -33,6 +33,7 @@
 .piece[data-state="Muted"] { background: var(--muted); color: var(--muted-foreground) }
 
 .overlay { position: absolute; inset: 0 0 0 var(--names); pointer-events: none }
+.playhead { position: absolute; inset-block: -.3rem; z-index: 1; border-left: 2px solid var(--ring) }
 .selection { position: absolute; inset-block: 0; border: 2px solid var(--foreground); border-radius: 5px; background: #ffffff12 }
 
 /* It's the handles' inner edges that point at their values. */

@@ -8,7 +8,7 @@ import ../wording
 import ./card { KindIcon }
 import ./strip { Bar, Legend, Strip, percent }
 
-pub view Timeline(clip: Clip, request: Request, sound: Sound, edit trim: Range) {
+pub view Timeline(clip: Clip, request: Request, sound: Sound, time: F64, edit trim: Range) {
   <section class="timeline" aria-label="Timeline">
     <div class="lane ruler" aria-hidden="true">
       for second in 0..=clip.length by 10 {
@@ -22,6 +22,7 @@ pub view Timeline(clip: Clip, request: Request, sound: Sound, edit trim: Range) 
       <b class="name">"All together"</b>
       <div class="lane"><Strip clip={clip} request={request}/></div>
       <div class="overlay">
+        <span class="playhead" style.left="{100.0 * time / F64(clip.length)}%"></span>
         if Span.between(@trim.low, @trim.high) is some(span) {
           <Bar clip={clip} span={span} class="selection"/>
         }

@@ -1,0 +1,67 @@
+// Plays the cut, with a lamp that says whether the second on screen is cleared.
+import icons { Icon }
+import widgets/range_slider { Range }
+import ../pictures/frame { Frame }
+import ../rules/clearance { Request }
+import ../rules/clips { Clip, Sound }
+import ../wording
+
+// A hidden tab gets no frames, and shouldn't skip ahead when it's shown again.
+const longest_frame_ms = 250.0
+
+pub view Monitor(clip: Clip, request: Request, sound: Sound, trim: Range, edit time: F64) {
+  var is_playing = false
+  live second = @time.floor().to_int_clamped(0, clip.length - 1)
+  live cleared = clearance.cleared_seconds(clip, request, sound)
+  live heard = clip.layers.filter(layer => not layer.kind.is_seen and layer.is_at(@second))
+
+  task play {
+    run while @is_playing
+
+    if not (trim.low <= @second < trim.high - 1) { @time = F64(trim.low) }
+    var last_frame = await Window.next_frame()
+    loop {
+      now = await Window.next_frame()
+      next = @time + min(now - last_frame, longest_frame_ms) / 1000.0
+      if next >= F64(trim.high) { break }
+      (@time, last_frame) = (next, now)
+    }
+
+    @is_playing = false
+  }
+
+  <section class="monitor" aria-label="Preview">
+    <Frame clip={clip} time={@time}/>
+    <p class="tally" class.lit={@cleared[@second]}>
+      "{wording.timecode(@second)} "
+      if @cleared[@second] { "is cleared" } else { "is not cleared" }
+    </p>
+    <div class="transport">
+      <p class="heard">
+        if sound == :muted {
+          <Icon name={icons.volume_x}/>"Muted"
+        } else if not @heard.is_empty() {
+          <Icon name={icons.volume_2}/>{@heard.map(layer => layer.title).join(" · ")}
+        }
+      </p>
+      <button
+        class="icon"
+        aria-label={if @is_playing { "Pause" } else { "Play the cut" }}
+        on.click={@is_playing = not @is_playing}
+      >
+        <Icon name={if @is_playing { icons.pause } else { icons.play }}/>
+      </button>
+      <input
+        type="range"
+        aria-label="Playhead"
+        min="0"
+        max={clip.length - 1}
+        value={@second}
+        on.input={
+          @time = F64(value)
+          @is_playing = false
+        }
+      />
+    </div>
+  </section>
+}
