@@ -61,8 +61,14 @@ pub spec fn is_always_permitted(agreements: [Agreement], wanted: [Showing]) -> B
 }
 
 // Whether it's about the showing's country and outlet, whatever its dates are.
-pub fn Agreement.applies_to(self, showing: Showing) -> Bool {
+fn Agreement.applies_to(self, showing: Showing) -> Bool {
   @countries.has(showing.country) and @outlets.has(showing.outlet)
+}
+
+// The days of a showing that this agreement permits, if there are any.
+pub fn Agreement.part_of(self, showing: Showing) -> Days? {
+  (first, last) = (max(@term.first, showing.days.first), min(@term.last, showing.days.last))
+  if @applies_to(showing) and first <= last { Days { first, last } } else { none }
 }
 
 // The days of a showing that no agreement permits.

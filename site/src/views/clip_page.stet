@@ -6,6 +6,7 @@ import ../rules/clips { Clip, Sound }
 import ../rules/cuts
 import ./cut_panel { CutPanel }
 import ./monitor { Monitor }
+import ./permissions { Permissions }
 import ./results { Purpose }
 import ./timeline { Timeline }
 
@@ -30,4 +31,5 @@ pub view ClipPage(clip: Clip) {
     <CutPanel clip={clip} request={request} trim={edit @trim} sound={edit @sound}/>
     <Timeline clip={clip} request={request} sound={@sound} time={@time} trim={edit @trim}/>
   </div>
+  <Permissions clip={clip} request={request}/>
 }

@@ -1,0 +1,5 @@
+.permissions, .paperwork { display: grid; grid-template-columns: minmax(0, 1fr) }
+.permissions { gap: .4rem }
+.paperwork { gap: 1.25rem }
+.lacking { display: flex; color: var(--blocked) }
+.whole { display: flex; color: var(--cleared) }

@@ -1,0 +1,108 @@
+// The paperwork behind each piece of material in a clip.
+import fields
+import icons { Icon }
+import time { Date }
+import extra/data_table
+import widgets/tabs
+import ../rules/clearance { Request }
+import ../rules/clips { Clip, Layer }
+import ../rules/rights { Agreement }
+import ../rules/cuts
+import ../rules/verdicts
+import ../wording
+import ./calendar { Calendar }
+
+pub view Permissions(clip: Clip, request: Request) {
+  var chosen = first_to_show(clip, request)
+
+  <section class="permissions">
+    <h2>"Permissions"</h2>
+    <tabs.Tabs
+      id="layers"
+      aria-label="Material"
+      items={clip.layers.map(layer => layer.title)}
+      selected={@chosen}
+      on.select={@chosen = value}
+    >
+      view label(title) {
+        if clearance.uncleared_layers(clip, request, :kept).any(layer => layer.title == title) {
+          <span class="lacking" role="img" aria-label="Not cleared:">
+            <Icon name={icons.circle_alert}/>
+          </span>
+        } else {
+          <span class="whole" role="img" aria-label="Cleared:">
+            <Icon name={icons.circle_check}/>
+          </span>
+        }
+        {title}
+      }
+    </tabs.Tabs>
+    <tabs.Panel id="layers" class="paperwork">
+      for layer in clip.layers if layer.title == @chosen {
+        <Paperwork layer={layer} request={request}/>
+      }
+    </tabs.Panel>
+  </section>
+}
+
+// The title of whatever blocks the suggested cut, or else of the first layer.
+fn first_to_show(clip: Clip, request: Request) -> Text {
+  blockers = verdicts.blockers(clip, request, :kept, cuts.suggest(clip, request).span)
+  (blockers + clip.layers).first()?.title else ""
+}
+
+view Paperwork(layer: Layer, request: Request) {
+  live lacking = wording.shortfall(layer, request)
+
+  <p class="standing">
+    <b>"{layer.kind.label}. "</b>
+    if @lacking.is_empty() { "Permitted for every country, outlet and day you asked for." }
+    {@lacking.join(" ")}
+  </p>
+  <Calendar agreements={layer.agreements} request={request}/>
+  if not layer.agreements.is_empty() { <Agreements agreements={layer.agreements}/> }
+}
+
+data Row {
+  reference: Text,
+  licensor: Text,
+  countries: Text,
+  outlets: Text,
+  first: Date,
+  last: Date,
+}
+
+pub Row is fields.Fields
+
+fn row_of(agreement: Agreement) -> Row {
+  Row {
+    reference: agreement.reference,
+    licensor: agreement.licensor,
+    countries: agreement.countries.map(country => country.code).join(" "),
+    outlets: agreement.outlets.map(outlet => outlet.label).join(", "),
+    first: Date.from_day_number(agreement.term.first),
+    last: Date.from_day_number(agreement.term.last),
+  }
+}
+
+view Agreements(agreements: [Agreement]) {
+  live columns = [
+    data_table.column("reference", "Agreement"),
+    data_table.column("licensor", "Licensor"),
+    data_table.column("countries", "Countries", cell_class: "wrap"),
+    data_table.column("outlets", "Outlets", cell_class: "wrap"),
+    data_table.column("first", "From"),
+    data_table.column("last", "Through"),
+  ]
+  live table = data_table.table(agreements.map(row_of), row => row.reference, @columns)
+
+  <data_table.Table table={@table} label="Agreements on record" class="in-pane">
+    view cell(row, field) {
+      match field {
+        "first" => "{wording.day(row.first.day_number())}"
+        "last" => "{wording.day(row.last.day_number())}"
+        else => "{@table.cell_text(row, field)}"
+      }
+    }
+  </data_table.Table>
+}

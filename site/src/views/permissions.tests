@@ -1,0 +1,40 @@
+import test_tabs { css, open_tab }
+
+with test_tabs
+
+test "a near miss opens on its blocker, with the missing day between two agreements" {
+  tab = open_tab("/?page=copenhagen")
+  expect tab.texts(css("#line-tv-norway > span")) == ["CP-301"]
+  expect tab.texts(css("#line-streaming-norway > span")) == ["CP-302", "CP-303", "1 day missing"]
+
+  // The 1st of September is 184 days after the 1st of March.
+  line = tab.bounding_box(css("#line-streaming-norway"))
+  gap = tab.bounding_box(css("#line-streaming-norway .gap"))
+  later = tab.bounding_box(css("#line-streaming-norway .term", text: "CP-303"))
+  expect (366.0 * (gap.x - line.x) / line.width).round() == 184.0
+  expect (366.0 * later.width / line.width).round() == 181.0
+}
+
+test "each country and outlet shows the agreements that it rests on" {
+  tab = open_tab("/?page=gothenburg")
+  expect tab.texts(css(".standing"))
+    == ["Footage. Permitted for every country, outlet and day you asked for."]
+  expect tab.texts(css("#line-streaming-sweden > span")) == ["GB-201"]
+  expect tab.texts(css("#line-streaming-iceland > span")) == ["GB-203", "GB-204"]
+  tab.click("6 months")
+  expect tab.texts(css("#line-streaming-iceland > span")) == ["GB-203"]
+  tab.click(css("[role=tab]", text: "Painted silo"))
+  expect tab.texts(css(".standing")) == ["Artwork in shot. No permission is on record."]
+  expect tab.texts(css("#line-tv-norway > span")) == ["184 days missing"]
+}
+
+test "the table gives an agreement's terms" {
+  expect open_tab("/?page=stockholm").texts(css("tbody td, tbody th")) == [
+    "ST-520",
+    "Kölvatten Media",
+    "NO SE DK FI IS FO GL",
+    "Television, Streaming",
+    "1 Mar 2023",
+    "28 Feb 2028",
+  ]
+}
