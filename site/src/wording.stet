@@ -28,6 +28,10 @@ pub fn series(items: [Text]) -> Text {
   "{items[..items.size - 1].join(", ")} and {items[items.size - 1]}"
 }
 
+pub fn country_names(countries: [Country]) -> Text { series(countries.map(it => Text(it.label))) }
+
+pub fn outlet_names(outlets: [Outlet]) -> Text { series(outlets.map(it => Text(it.noun))) }
+
 // Each of these outlets, in each of these countries, on each of these days.
 data Bundle { outlets: List<Outlet>, countries: List<Country>, days: Days }
 
@@ -49,11 +53,11 @@ fn bundles(list: [Showing]) -> List<Bundle> {
 
 // Gives phrases such as "streaming in Norway and Sweden on 1 Sep 2027".
 pub fn showings(list: [Showing]) -> List<Text> {
-  bundles(list).map(bundle => phrase(bundle, series(bundle.countries.map(it => Text(it.label)))))
+  bundles(list).map(bundle => phrase(bundle, country_names(bundle.countries)))
 }
 
 fn phrase(bundle: Bundle, places: Str) -> Text {
-  "{series(bundle.outlets.map(it => Text(it.noun)))} in {places} {period(bundle.days)}"
+  "{outlet_names(bundle.outlets)} in {places} {period(bundle.days)}"
 }
 
 // A sentence for each permission that a layer lacks.
@@ -64,7 +68,7 @@ pub fn shortfall(layer: Layer, request: Request) -> List<Text> {
     places = if bundle.countries.size == asked and asked > 2 {
       "all {asked} countries"
     } else {
-      series(bundle.countries.map(it => Text(it.label)))
+      country_names(bundle.countries)
     }
 
     opening = if bundle.days.count() == 1 { "One day short:" } else { "Not cleared for" }

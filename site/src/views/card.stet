@@ -9,6 +9,7 @@ import ../rules/spans { Span }
 import ../rules/verdicts { Verdict }
 import ../wording
 import ./strip { Strip }
+import ./ways_round { WaysRound }
 
 pub view Card(finding: Finding, request: Request) {
   clip = finding.clip
@@ -25,6 +26,7 @@ pub view Card(finding: Finding, request: Request) {
       </header>
       <Strip clip={clip} request={request} marked={finding.verdict.span()}/>
       <Outcome clip={clip} verdict={finding.verdict} request={request}/>
+      <WaysRound clip={clip}/>
     </div>
   </article>
 }
