@@ -1,7 +1,11 @@
+import icons { Icon }
+import widgets/toasts
 import widgets/tooltips
 import ./archive/archive
+import ./cut_list
 import ./desk
 import ./views/clip_page { ClipPage }
+import ./views/cuts_page { CutsPage }
 import ./views/results { Results }
 import ./views/search_form { SearchForm }
 
@@ -9,10 +13,15 @@ view Page() {
   <div class="app dark">
     <header class="masthead">
       <span class="wordmark">"Clips We Can "<span class="lamp">"Air"</span></span>
+      <p class="muted wide-only">"A made-up archive, searched down to the seconds you may show"</p>
+      <a class="button" href={desk.link("cuts")}>
+        <Icon name={icons.clapperboard}/>"Cut list ({cut_list.entries.size})"
+      </a>
     </header>
     <aside class="search" aria-label="Search"><SearchForm/></aside>
     <main><Screen/></main>
     <tooltips.Tooltips/>
+    <toasts.ToastList/>
   </div>
 }
 
@@ -28,6 +37,10 @@ view Screen() {
   if @opened is some(clip) {
     <ClipPage key={clip.id} clip={clip}/>
   } else if desk.request is some(request) {
-    <Results words={desk.asked.words} request={request}/>
+    if desk.page == "cuts" {
+      <CutsPage request={request}/>
+    } else {
+      <Results words={desk.asked.words} request={request}/>
+    }
   }
 }

@@ -1,6 +1,7 @@
 // Says whether the trimmed piece may be aired, and if not, why.
 import icons { Icon }
 import widgets/range_slider { Range }
+import ../cut_list
 import ../rules/clearance { Request }
 import ../rules/clips { Clip, Sound }
 import ../rules/cuts { Cut }
@@ -12,6 +13,8 @@ import ./card { Blockers }
 pub view CutPanel(clip: Clip, request: Request, edit trim: Range, edit sound: Sound) {
   live cut =
     Span.between(@trim.low, @trim.high).map(span => Cut { clip_id: clip.id, span, sound: @sound })
+  live is_cleared = @cut is some(cut) and cut.fitness(clip, request) != :blocked
+  live is_kept = @cut is some(cut) and cut_list.has(cut)
   live longest = clearance.longest_stretch(clip, request, @sound)
 
   fn trim_to_longest() {
@@ -38,6 +41,17 @@ pub view CutPanel(clip: Clip, request: Request, edit trim: Range, edit sound: So
       "Mute the sound"
     </label>
     <div class="row">
+      <button
+        class="primary"
+        disabled={@is_kept or not @is_cleared}
+        on.click={cut_list.add(@cut else return)}
+      >
+        if @is_kept {
+          <Icon name={icons.check}/>"In your cut list"
+        } else {
+          <Icon name={icons.plus}/>"Add to cut list"
+        }
+      </button>
       <button disabled={@longest is none} on.click={trim_to_longest()}>
         <Icon name={icons.scissors}/>"Longest cleared stretch"
       </button>

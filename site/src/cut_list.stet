@@ -1,0 +1,28 @@
+// The cuts that the producer has kept. No verdict is saved with them, so none can go stale.
+import json { Json }
+import storage
+import widgets/toasts
+import ./archive/archive
+import ./rules/clips { Clip }
+import ./rules/cuts { Cut }
+
+data Saved { cuts: List<Cut> = [] }
+Saved is Json
+
+live saved = storage.slot("cuts", Saved {})
+
+pub live entries: List<(Clip, Cut)> =
+  @saved.value.cuts.filter_map(cut => (try archive.find(cut.clip_id), cut))
+
+pub fn has(cut: Cut) -> Bool { @saved.value.cuts.has(cut) }
+
+pub fn add(cut: Cut) {
+  @saved.change(it => if not it.cuts.has(cut) { it.cuts.push(cut) })
+}
+
+pub action remove(cut: Cut) {
+  overlap if running
+
+  @saved.change(it => it.cuts.retain(other => other != cut))
+  if await toasts.show_with_button("Cut removed", "Undo") { add(cut) }
+}

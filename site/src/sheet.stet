@@ -1,0 +1,57 @@
+// The clearance sheet: a row for each piece of material in each cut, for the rights department.
+import csv
+import ./rules/clearance { Request }
+import ./rules/clips { Clip, Layer }
+import ./rules/cuts { Cut }
+import ./wording
+
+const headings: List<Text> = [
+  "Clip", "In", "Out", "Sound", "Cut", "For", "Material", "Agreements", "Missing",
+]
+
+pub fn write(entries: [(Clip, Cut)], request: Request) -> Text {
+  var out = csv.Writer.for_people(',')
+  out.write_row(headings)
+  for (clip, cut) in entries {
+    about = cut_cells(clip, cut, request)
+    for layer in clip.layers {
+      if layer.is_aired(cut.sound) and layer.is_within(cut.span) {
+        out.write_row(about + layer_cells(layer, request))
+      }
+    }
+
+    if not clip.has_footage_throughout(cut.span) {
+      out.write_row(about + ["Unlogged seconds", "", "No permission is on record."])
+    }
+  }
+
+  // Excel needs this mark to read the Nordic letters.
+  "\u{feff}{out.take_text()}"
+}
+
+fn cut_cells(clip: Clip, cut: Cut, request: Request) -> List<Text> {
+  standing = if cut.fitness(clip, request) == :blocked { "NOT CLEARED" } else { "Cleared" }
+  purpose = wording.showings(request.showings).join("; ")
+  [
+    clip.title,
+    with_hours(cut.span.from),
+    with_hours(cut.span.to),
+    cut.sound.name,
+    standing,
+    purpose,
+  ]
+}
+
+// A spreadsheet would read 0:14 as fourteen minutes.
+fn with_hours(second: Int) -> Text { "00:{wording.timecode(second).pad_start(5, fill: '0')}" }
+
+fn layer_cells(layer: Layer, request: Request) -> List<Text> {
+  relied_on = layer.agreements.filter(
+    agreement => request.showings.any(showing => agreement.part_of(showing) is not none)
+  )
+  [
+    layer.title,
+    relied_on.map(it => it.reference).join(" "),
+    wording.shortfall(layer, request).join(" "),
+  ]
+}

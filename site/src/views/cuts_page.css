@@ -1,0 +1,3 @@
+.source { display: flex; align-items: center; gap: .75rem; color: inherit; text-decoration: none }
+.thumb { flex: none; width: 5.5rem; border-radius: 4px; overflow: hidden }
+.status { white-space: normal }

@@ -1,0 +1,69 @@
+import csv
+import test_tabs { css, open_tab }
+
+with test_tabs
+
+test "only a cleared cut can be added, and only once" {
+  tab = open_tab("/?page=bergen")
+  tab.click("Add to cut list")
+  expect tab.is_disabled("In your cut list")
+  tab.type("Out", "47")
+  expect tab.is_disabled("Add to cut list") and tab.is_visible("Cut list (1)")
+}
+
+test "kept cuts outlast a reload, and are checked again when the search changes" {
+  tab = open_tab("/?page=gothenburg")
+  tab.click("Add to cut list")
+  tab.visit("/?page=alesund")
+  tab.click("Add to cut list")
+  tab.click("Cut list (2)")
+  tab.reload()
+  expect tab.texts(css("h1")) == ["2 of 2 cuts cleared, running 72 seconds"]
+  tab.click("Cinema")
+  expect tab.texts(css("h1")) == ["1 of 2 cuts cleared, running 44 seconds"]
+  expect tab.texts(css("tbody td, tbody th")).chunks(6).map(row => row[..5].join("|")) == [
+    "Night shift at the container port|0:12–0:40|28|On|Blocked by Cranes at work and Steel Lullaby",
+    "The herring fleet sails|0:00–0:44|44|Muted|Cleared",
+  ]
+}
+
+test "two tabs share the list, and Undo keeps what the other one added" {
+  first = open_tab("/?page=bergen")
+  second = open_tab("/?page=bergen")
+  first.click("Add to cut list")
+  first.click("Cut list (1)")
+  first.click("Remove Morning at the old wharf, 0:14–0:46")
+  expect first.texts(css("h1")) == ["Your cut list is empty"]
+  second.type("Out", "24")
+  second.click("Add to cut list")
+  first.click("Undo")
+  expect first.texts(css("h1")) == ["2 of 2 cuts cleared, running 42 seconds"]
+}
+
+test "a saved cut that runs past its clip isn't cleared" {
+  tab = open_tab("/?page=cuts")
+  tab.store(
+    :local,
+    "cuts",
+    `{"cuts":[{"clip_id":"skagen","span":{"from":0,"to":9000000000000},"sound":"kept"}]}`,
+  )
+  expect tab.texts(css(".status")) == ["Blocked by unlogged seconds"]
+}
+
+test "the sheet lists what's aired, the agreements that it rests on, and what's missing" {
+  tab = open_tab("/?page=gothenburg&in=NO&on=tv")
+  tab.click("Add to cut list")
+  tab.click("Mute the sound")
+  tab.click("Add to cut list")
+  tab.click("Cut list (2)")
+  tab.click("Cinema")
+  tab.click("Download clearance sheet")
+  rows = csv.rows(tab.downloads()[0].text(), ',')
+  expect rows[1][5] == "television and cinema in Norway from 1 Mar 2027 to 29 Feb 2028"
+  expect rows[1..].map(row => (row[1..5] + row[6..]).join("|")) == [
+    "00:00:12|00:00:40|kept|NOT CLEARED|Cranes at work|GB-201|",
+    "00:00:12|00:00:40|kept|NOT CLEARED|Steel Lullaby|MUS-24|"
+      + "Not cleared for cinema in Norway from 1 Mar 2027 to 29 Feb 2028.",
+    "00:00:12|00:00:40|muted|Cleared|Cranes at work|GB-201|",
+  ]
+}
