@@ -4,12 +4,14 @@ import icons { Icon }
 import time { Date }
 import extra/data_table
 import widgets/tabs
+import ../letter
 import ../rules/clearance { Request }
 import ../rules/clips { Clip, Layer }
 import ../rules/rights { Agreement }
 import ../rules/cuts
 import ../rules/verdicts
 import ../wording
+import ./ask_button { AskButton }
 import ./calendar { Calendar }
 
 pub view Permissions(clip: Clip, request: Request) {
@@ -39,7 +41,7 @@ pub view Permissions(clip: Clip, request: Request) {
     </tabs.Tabs>
     <tabs.Panel id="layers" class="paperwork">
       for layer in clip.layers if layer.title == @chosen {
-        <Paperwork layer={layer} request={request}/>
+        <Paperwork clip={clip} layer={layer} request={request}/>
       }
     </tabs.Panel>
   </section>
@@ -51,14 +53,17 @@ fn first_to_show(clip: Clip, request: Request) -> Text {
   (blockers + clip.layers).first()?.title else ""
 }
 
-view Paperwork(layer: Layer, request: Request) {
+view Paperwork(clip: Clip, layer: Layer, request: Request) {
   live lacking = wording.shortfall(layer, request)
 
-  <p class="standing">
-    <b>"{layer.kind.label}. "</b>
-    if @lacking.is_empty() { "Permitted for every country, outlet and day you asked for." }
-    {@lacking.join(" ")}
-  </p>
+  <header>
+    <p class="standing">
+      <b>"{layer.kind.label}. "</b>
+      if @lacking.is_empty() { "Permitted for every country, outlet and day you asked for." }
+      {@lacking.join(" ")}
+    </p>
+    if not @lacking.is_empty() { <AskButton letter={letter.write(clip, layer, request)}/> }
+  </header>
   <Calendar agreements={layer.agreements} request={request}/>
   if not layer.agreements.is_empty() { <Agreements agreements={layer.agreements}/> }
 }

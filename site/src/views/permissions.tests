@@ -38,3 +38,24 @@ test "the table gives an agreement's terms" {
     "28 Feb 2028",
   ]
 }
+
+test "the letter asks for just what's missing, and isn't offered if nothing is" {
+  tab = open_tab("/?page=stockholm&in=NO.SE")
+  tab.click("Draft a request")
+  tab.click("Copy the letter")
+  expect tab.copied() == """
+    Hello,
+
+    We would like to use “Chase boat camera”, which is at 0:14–0:34 in our archive clip “Regatta past the old town”.
+
+    We need permission for:
+    - television and streaming in Norway and Sweden on 29 Feb 2028
+
+    Agreements on record: ST-520 (Kölvatten Media).
+
+    Could you grant this, or tell us who can?
+    """
+  tab.click("Close")
+  tab.click("6 months")
+  expect not tab.is_visible("Draft a request")
+}
