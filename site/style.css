@@ -51,9 +51,11 @@ h3 { font-weight: 500 }
 }
 
 .search { grid-area: search; border-right: 1px solid var(--border); background: var(--sidebar) }
-.search > * { position: sticky; top: 0; max-height: 100dvh; padding: 1.25rem; overflow-y: auto }
+.unfold { display: none }
+.search > div { position: sticky; top: 0; max-height: 100dvh; padding: 1.25rem; overflow-y: auto }
 
 main {
+  container-type: inline-size;
   grid-area: main;
   display: grid;
   grid-template-columns: minmax(0, 1fr);
@@ -69,3 +71,13 @@ main {
 .purpose { color: var(--muted-foreground) }
 .lead h1:focus { outline: none }
 .back { display: flex; align-items: center; gap: .3rem; text-decoration: none }
+
+@media (width < 56rem) {
+  .app { grid-template: "masthead" auto "search" auto "main" 1fr / minmax(0, 1fr) }
+  .masthead { padding-inline: 1rem }
+  .search { padding: .6rem 1rem; border-right: 0; border-bottom: 1px solid var(--border) }
+  .search > div { position: static; max-height: none; padding: 1rem 0 .5rem; overflow: visible }
+  .search:not(.open) > div { display: none }
+  .unfold { display: flex; width: 100% }
+  main { padding: 1.25rem 1rem 3rem }
+}

@@ -10,6 +10,9 @@ import ./views/results { Results }
 import ./views/search_form { SearchForm }
 
 view Page() {
+  // On a phone, the search folds away so that the results come first.
+  var is_search_open = false
+
   <div class="app dark">
     <header class="masthead">
       <span class="wordmark">"Clips We Can "<span class="lamp">"Air"</span></span>
@@ -18,7 +21,17 @@ view Page() {
         <Icon name={icons.clapperboard}/>"Cut list ({cut_list.entries.size})"
       </a>
     </header>
-    <aside class="search" aria-label="Search"><SearchForm/></aside>
+    <aside class="search" class.open={@is_search_open} aria-label="Search">
+      <button
+        class="unfold"
+        aria-expanded={@is_search_open}
+        on.click={@is_search_open = not @is_search_open}
+      >
+        <Icon name={icons.sliders_horizontal}/>
+        if @is_search_open { "Hide the search" } else { "Change the search" }
+      </button>
+      <SearchForm/>
+    </aside>
     <main><Screen/></main>
     <tooltips.Tooltips/>
     <toasts.ToastList/>

@@ -7,18 +7,17 @@
   padding: 1.25rem;
 }
 
-/* Its height doesn't follow its text, or the timeline would move while a handle is being dragged. */
-.judgment {
-  display: grid;
-  flex: 1 0 9rem;
-  align-content: start;
-  gap: .5rem;
-  contain: size;
-  overflow-y: auto;
-}
+.judgment { display: grid; flex: 1 0 auto; align-content: start; gap: .5rem; min-height: 9rem }
 
 h2 { font-size: 1.9rem; line-height: 1.15 }
 p { color: var(--muted-foreground) }
 .usable { color: var(--cleared) }
 .short { color: var(--if-muted) }
 .blocked { color: var(--blocked) }
+b { color: var(--foreground) }
+
+/* Below the timeline, it can change its height without moving a handle that's being dragged. */
+@container (width < 43.25rem) {
+  .cut { order: 1; border-top: 1px solid var(--border) }
+  .judgment { min-height: 0 }
+}

@@ -3,7 +3,7 @@ import icons { Icon }
 import widgets/range_slider { Range }
 import ../cut_list
 import ../rules/clearance { Request }
-import ../rules/clips { Clip, Sound }
+import ../rules/clips { Clip, Layer, Sound }
 import ../rules/cuts { Cut }
 import ../rules/spans { Span }
 import ../rules/verdicts
@@ -71,7 +71,7 @@ view Judgment(clip: Clip, request: Request, cut: Cut) {
     :blocked => <h2 class="blocked">"Not cleared"</h2>
   }
   if cut.fitness(clip, request) == :blocked {
-    <Blockers layers={verdicts.blockers(clip, request, cut.sound, cut.span)} request={request}/>
+    <Causes layers={verdicts.blockers(clip, request, cut.sound, cut.span)} request={request}/>
   } else {
     <p>
       "Everything in these seconds is permitted for every country, outlet and day you asked for."
@@ -79,5 +79,17 @@ view Judgment(clip: Clip, request: Request, cut: Cut) {
   }
   if not clip.has_footage_throughout(cut.span) {
     <p>"Some of these seconds have no footage logged, so they have no permission either."</p>
+  }
+}
+
+// There's room beside the monitor to explain one blocker. Several are only named.
+view Causes(layers: [Layer], request: Request) {
+  if layers.size <= 1 {
+    <Blockers layers={layers} request={request}/>
+  } else {
+    <p>
+      <b>{wording.series(layers.map(layer => layer.title))}</b>
+      " lack permission. The details are below."
+    </p>
   }
 }

@@ -38,3 +38,11 @@
 
 /* It's the handles' inner edges that point at their values. */
 .handles { margin-inline: -16px }
+
+/* With little room, each name goes above its track. */
+@container (width < 36rem) {
+  .timeline, .tracks { --names: 0rem }
+  .timeline { padding-inline: 1.5rem }
+  .name { z-index: 2; grid-column: 2; justify-self: start; margin-left: .4rem; background: var(--card) }
+  .selection { background: none }
+}
