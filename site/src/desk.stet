@@ -21,5 +21,8 @@ fn status_of(entered: Search) -> Status {
 
 pub fn ask(next: Search) { router.replace(address.link(next, @page)) }
 
+// New words would change nothing on the other screens, so they lead back to the results.
+pub fn look_for(words: Str) { router.replace(address.link(Search { ..@asked, words }, "")) }
+
 // A link to another screen that keeps the search.
 pub fn link(to: Str) -> Href { address.link(@asked, to) }

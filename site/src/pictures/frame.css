@@ -17,4 +17,4 @@
 .storm { --sky: #33424f; --horizon: #93a5ab; --far: #566873; --near: #26343d; --sea: #27424d; --exposure: .85 }
 .night { --sky: #0b1536; --horizon: #55609b; --far: #323d70; --near: #151d42; --sea: #111a3c; --exposure: .75 }
 .aurora { --sky: #070d24; --horizon: #174a58; --far: #2c4a66; --near: #0b1a2c; --sea: #0b2434; --exposure: .6; --sun: #7dffc8 }
-.old_film { --sky: #8d8d8d; --horizon: #e4e4e4; --far: #999; --near: #4a4a4a; --sea: #555; filter: grayscale(1) sepia(.35) }
+.old_film { --sky: #8d8d8d; --horizon: #e4e4e4; --far: #999; --near: #4a4a4a; --sea: #8a8a8a; filter: grayscale(1) sepia(.35) }

@@ -20,7 +20,7 @@
   font-size: .75rem;
 }
 
-.about { display: grid; flex: 1; gap: .7rem; min-width: 0; padding-block: .2rem }
+.about { display: grid; flex: 1; align-self: stretch; align-content: center; gap: .7rem; min-width: 0; padding-block: .2rem }
 .about header { display: flex; flex-wrap: wrap; align-items: baseline; gap: 0 .8rem }
 .about header p { color: var(--muted-foreground); font-size: .82rem }
 h3 { font-size: 1.1rem }

@@ -52,7 +52,12 @@ view Outcome(clip: Clip, verdict: Verdict, request: Request) {
       }
       :blocked(miss) => {
         <strong>"{miss.blockers.size.with_noun("permission", "permissions")} away"</strong>
-        " at {wording.span(miss.window)}. The longest cleared stretch is {@with_sound} s."
+        " at {wording.span(miss.window)}. "
+        if @with_sound == 0 {
+          "No second is cleared yet."
+        } else {
+          "The longest cleared stretch is {@with_sound} s."
+        }
       }
       :too_short => {
         <strong>"Too short."</strong>

@@ -8,3 +8,6 @@
 .group-far_off { --tone: var(--muted-foreground) }
 
 .count { margin-left: .2rem; color: var(--tone) }
+
+.overview, .jumps { display: flex; flex-wrap: wrap; align-items: center; gap: .4rem }
+.overview { justify-content: space-between; gap: .7rem; width: 100%; margin-top: .4rem }

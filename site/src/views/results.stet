@@ -26,14 +26,14 @@ pub view Results(words: Str, request: Request) {
         "Search the whole archive"
       </button>
     } else {
-      <strip.Legend/>
+      <div class="overview"><Tally findings={@findings}/><strip.Legend/></div>
     }
   </header>
   for group in Group.all {
     members = @findings.filter(it => it.group() == group)
     if members.is_empty() { continue }
     (title, meaning) = heading(group)
-    <section class="group group-{group.name}">
+    <section class="group group-{group.name}" id="group-{group.name}">
       <header>
         <h2>"{title} "<span class="count">{members.size}</span></h2>
         <p>{meaning}</p>
@@ -41,6 +41,19 @@ pub view Results(words: Str, request: Request) {
       for finding in members key finding.clip.id { <Card finding={finding} request={request}/> }
     </section>
   }
+}
+
+// The later groups are below the fold, so each has a link at the top.
+view Tally(findings: [Finding]) {
+  <div class="jumps">
+    for group in Group.all {
+      size = findings.count(it => it.group() == group)
+      if size == 0 { continue }
+      <a class="button small group-{group.name}" href="#group-{group.name}">
+        "{heading(group).0} "<b class="count">{size}</b>
+      </a>
+    }
+  </div>
 }
 
 fn headline(findings: [Finding], request: Request) -> Text {

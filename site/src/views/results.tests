@@ -7,6 +7,7 @@ test "the page opens on the brief's search, with the longest stretches first" {
   expect tab.texts(css("h1")) == ["3 of 12 clips have 20 seconds you can air"]
   expect tab.texts(css(".group h2"))
     == ["Ready to air 3", "Ready if muted 2", "Near misses 5", "Out of reach 2"]
+  expect tab.texts(css(".jumps a")) == tab.texts(css(".group h2"))
   expect tab.texts(css(".group-ready .outcome")) == [
     "32 s cleared at 0:14–0:46. Muting makes it 46 s.",
     "28 s cleared at 0:12–0:40. Muting makes it 40 s.",
@@ -59,4 +60,23 @@ test "a still shows only what's in the stretch that its card is about" {
   expect tab.count(css("#clip-oslo .performer")) == 1
   expect tab.count(css("#clip-bergen .performer")) == 0
   expect tab.texts(css("#clip-bergen .length")) == ["1:04"]
+}
+
+test "each miss says how far off it is" {
+  expect open_tab("/").texts(css(".group-near_miss .outcome, .group-far_off .outcome")) == [
+    "1 permission away at 0:00–0:20. No second is cleared yet.",
+    "1 permission away at 0:00–0:20. The longest cleared stretch is 14 s.",
+    "1 permission away at 0:00–0:20. The longest cleared stretch is 11 s.",
+    "1 permission away at 0:00–0:20. The longest cleared stretch is 12 s.",
+    "2 permissions away at 0:00–0:20. The longest cleared stretch is 6 s. Muting makes it 13 s.",
+    "4 permissions away at 0:00–0:20. No second is cleared yet.",
+    "Too short. It doesn’t have 20 s of logged footage in one piece.",
+  ]
+}
+
+test "a group's link scrolls to it, and keeps the search" {
+  tab = open_tab("/?s=19")
+  tab.click(css(".jumps .group-near_miss"))
+  expect tab.bounding_box(css("#group-near_miss")).y.abs() < 100.0
+  expect tab.value("Seconds in one piece") == "19"
 }

@@ -16,7 +16,7 @@ pub view SearchForm() {
         type="search"
         placeholder="Anything: try fjord or winter"
         value={asked.words}
-        on.input={ask(Search { ..desk.asked, words: value })}
+        on.input={desk.look_for(value)}
       />
     </label>
     <label>
@@ -34,7 +34,10 @@ pub view SearchForm() {
       for outlet in Outlet.all { <OutletRow outlet={outlet}/> }
     </fieldset>
     <fieldset>
-      <legend>"Dates"</legend>
+      <legend>
+        "Dates"
+        if asked.bookings.any(it => it.own_dates is not none) { " for other outlets" }
+      </legend>
       <DateFields dates={asked.dates} on.choose={ask(Search { ..desk.asked, dates: value })}/>
       <Terms dates={asked.dates} on.choose={ask(Search { ..desk.asked, dates: value })}/>
     </fieldset>

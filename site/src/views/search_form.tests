@@ -74,3 +74,11 @@ test "words that match nothing lead back to the whole archive" {
   tab.click("Search the whole archive")
   expect tab.texts(css("h1")) == ["6 of 18 clips have 20 seconds you can air"]
 }
+
+test "typing new words while a clip is open shows their results" {
+  tab = open_tab("/")
+  tab.click("Morning at the old wharf")
+  tab.type("Footage of", "fjord")
+  expect tab.texts(css("h1")) == ["1 of 2 clips has 20 seconds you can air"]
+  expect tab.is_focused("Footage of")
+}
