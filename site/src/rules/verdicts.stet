@@ -29,6 +29,12 @@ spec fn has_stretch(clip: Clip, request: Request, sound: Sound) -> Bool {
   }
 }
 
+spec fn has_window(clip: Clip, request: Request) -> Bool {
+  any span: Span {
+    span.length() == request.seconds and clip.has_footage_throughout(span)
+  }
+}
+
 pub fn judge(clip: Clip, request: Request) -> Verdict {
   claim if result is :ready(span) {
     span.length() >= request.seconds and may_air_all(clip, request, :kept, span)
@@ -41,6 +47,7 @@ pub fn judge(clip: Clip, request: Request) -> Verdict {
   // No usable clip is left off the shortlist, or muted for no reason.
   claim if has_stretch(clip, request, :kept) { result is :ready(_) }
   claim if has_stretch(clip, request, :muted) { result is :ready(_) | :if_muted(_) }
+  claim if result is :too_short { not has_window(clip, request) }
   claim if result is :blocked(miss) {
     is_explained(clip, request, miss) and not miss.blockers.is_empty()
   }
@@ -59,8 +66,7 @@ pub fn judge(clip: Clip, request: Request) -> Verdict {
 }
 
 spec fn blocks(layer: Layer, request: Request, sound: Sound, window: Span) -> Bool {
-  layer.is_aired(sound)
-    and layer.is_within(window)
+  (any second in window.from..window.to { clearance.reaches_audience(layer, sound, second) })
     and not rights.is_always_permitted(layer.agreements, request.showings)
 }
 
@@ -87,6 +93,7 @@ spec fn is_explained(clip: Clip, request: Request, miss: Miss) -> Bool {
 // the fewest days missing, and then the earliest.
 pub fn closest_miss(clip: Clip, request: Request) -> Miss? {
   claim if result is some(miss) { is_explained(clip, request, miss) }
+  claim if result is none { not has_window(clip, request) }
 
   shortfalls = clearance.uncleared_layers(clip, request, :kept)
     .map(layer => (layer, days_short(layer, request)))
@@ -103,8 +110,16 @@ fn logged_windows(clip: Clip, request: Request) -> List<Span> {
     window.length() == request.seconds and clip.has_footage_throughout(window)
   }
 
+  claim if result.is_empty() { not has_window(clip, request) }
+
   var windows = List<Span>()
   for to in request.seconds..=clip.length {
+    invariant every span: Span {
+      if span.to < to and span.length() == request.seconds and clip.has_footage_throughout(span) {
+        not windows.is_empty()
+      }
+    }
+
     window = Span { from: to - request.seconds, to }
     if clip.has_footage_throughout(window) { windows.push(window) }
   }
