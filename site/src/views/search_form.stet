@@ -1,6 +1,7 @@
 // Where the producer says what she needs. The results follow each change.
 import icons { Icon }
 import text_search
+import time { Date }
 import widgets/combobox { MultiSelect, Option }
 import ../desk { ask }
 import ../rules/rights { Country, Outlet }
@@ -105,27 +106,33 @@ view OutletRow(outlet: Outlet) {
 
 view DateFields(dates: Dates, suffix: Str = "", on.choose: Dates) {
   <div class="dates">
-    <label>
-      "First day"
-      <input
-        type="date"
-        max="9999-12-31"
-        aria-label="First day{suffix}"
-        value={dates.first}
-        on.input={on.choose(Dates { ..dates, first: value })}
-      />
-    </label>
-    <label>
-      "Last day"
-      <input
-        type="date"
-        max="9999-12-31"
-        aria-label="Last day{suffix}"
-        value={dates.last}
-        on.input={on.choose(Dates { ..dates, last: value })}
-      />
-    </label>
+    <DateField
+      label="First day"
+      suffix={suffix}
+      date={dates.first}
+      on.choose={on.choose(Dates { ..dates, first: value })}
+    />
+    <DateField
+      label="Last day"
+      suffix={suffix}
+      date={dates.last}
+      on.choose={on.choose(Dates { ..dates, last: value })}
+    />
   </div>
+}
+
+// The field is read as text, so that a half-erased date counts as blank, and not as the old one.
+view DateField(label: Str, suffix: Str, date: Date?, on.choose: Date?) {
+  <label>
+    {label}
+    <input
+      type="date"
+      max="9999-12-31"
+      aria-label="{label}{suffix}"
+      value={date?.text() else ""}
+      on.input={on.choose(Date.parse(value))}
+    />
+  </label>
 }
 
 // Buttons that set the last day from the first.

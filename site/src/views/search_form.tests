@@ -82,3 +82,16 @@ test "typing new words while a clip is open shows their results" {
   expect tab.texts(css("h1")) == ["1 of 2 clips has 20 seconds you can air"]
   expect tab.is_focused("Footage of")
 }
+
+test "a date that's half erased clears nothing, and can be typed again key by key" {
+  tab = open_tab("/")
+
+  // Measuring moves the test to Chromium, whose date fields have parts.
+  _ = tab.bounding_box("Last day")
+  tab.focus("Last day")
+  tab.press("backspace")
+  expect tab.texts(css("h1")) == ["Give both a first day and a last day."]
+  for digit in "08082027".chars { tab.press("{digit}") }
+  expect tab.value("Last day") == "2027-08-08"
+  expect tab.texts(css("h1")) == ["5 of 12 clips have 20 seconds you can air"]
+}
