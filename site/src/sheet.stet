@@ -16,7 +16,7 @@ pub fn write(entries: [(Clip, Cut)], request: Request) -> Text {
     about = cut_cells(clip, cut, request)
     for layer in clip.layers {
       if layer.is_aired(cut.sound) and layer.is_within(cut.span) {
-        out.write_row(about + layer_cells(layer, request))
+        out.write_row((copy about) + layer_cells(layer, request))
       }
     }
 

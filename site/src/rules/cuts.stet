@@ -7,7 +7,7 @@ import ./verdicts { Verdict }
 pub data Cut { clip_id: Text, span: Span, sound: Sound }
 
 // The cut that a clip's card is about, or else the whole clip.
-pub fn suggest(clip: Clip, request: Request?) -> Cut {
+pub fn suggest(clip: Clip, request: read Request?) -> Cut {
   verdict = request.map(it => verdicts.judge(clip, it)) else Verdict.too_short
   span = verdict.span() else Span { from: 0, to: clip.length }
   Cut { clip_id: clip.id, span, sound: if verdict is :if_muted(_) { :muted } else { :kept } }
