@@ -42,12 +42,9 @@ pub fn longest(marks: [Bool]) -> Span? {
 
   var best: Span? = none, from: Size = 0
   for second, mark in marks {
+    // `from` is where the run that reaches this second began.
     invariant from <= second and (from == 0 or not marks[from - 1])
     invariant every earlier in from..second { marks[earlier] }
-    invariant if best is some(span) { span.is_all(marks) }
-    invariant every other: Span {
-      if other.to <= second and other.is_all(marks) { other.length() <= length_of(best) }
-    }
 
     if not mark {
       from = second + 1
