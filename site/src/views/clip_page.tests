@@ -56,3 +56,19 @@ test "each track shows where its material is, and whether it's cleared" {
   expect tab.texts(css(".piece"))
     == ["Cleared 0:00–0:44", "Cleared 0:00–0:44", "Not cleared 0:00–0:18", "Not cleared 0:26–0:44"]
 }
+
+test "a cut with several blockers names them all" {
+  tab = open_tab("/?page=aarhus")
+  expect tab.texts(css(".cut b")) == ["Sun Fish mural and Concrete Summer"]
+}
+
+test "the selection and the playhead are drawn at their seconds" {
+  tab = open_tab("/?page=bergen")
+  tab.type("Playhead", "50")
+  whole = tab.bounding_box(css(".strip"))
+  selection = tab.bounding_box(css(".selection"))
+  playhead = tab.bounding_box(css(".playhead"))
+  expect (64.0 * (selection.x - whole.x) / whole.width).round() == 14.0
+  expect (64.0 * selection.width / whole.width).round() == 32.0
+  expect (64.0 * (playhead.x - whole.x) / whole.width).round() == 50.0
+}

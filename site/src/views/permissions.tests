@@ -59,3 +59,13 @@ test "the letter asks for just what's missing, and isn't offered if nothing is" 
   tab.click("6 months")
   expect not tab.is_visible("Draft a request")
 }
+
+test "an agreement that gives a single wanted day is still drawn" {
+  tab = open_tab("/?page=copenhagen&dates=2027-08-31_2027-09-02")
+  expect tab.texts(css("#line-streaming-norway > span")) == ["CP-302", "CP-303", "1 day missing"]
+}
+
+test "the tabs mark the material that lacks permission, whether it's seen or heard" {
+  tab = open_tab("/?page=bergen")
+  expect tab.texts(css("[role=tab]:has(.lacking)")) == ["Singing fishmonger", "Herring Waltz"]
+}
