@@ -29,6 +29,7 @@ Where the brief is silent, the page decides:
 - A term includes both its first day and its last. A cut at 0:14–0:46 is 32 seconds long, and stops just before 0:46.
 - Muting removes music, voices off camera and location sound. Someone who performs on camera can still be seen, and still needs permission.
 - A second with no footage logged isn't cleared. Nor is anything while the search lacks a length, a country, an outlet or valid dates.
+- A field of a link that can't be read in full is left blank, so `in=NO.XX` clears nothing. The same goes for a field or an outlet that's given twice in different ways. A field that a link leaves out is as in the opening search.
 - "One permission" is one piece of material, however many gaps it has. A near miss has a window of the wanted length that one or two permissions would clear with its sound.
 
 ## What's proved

@@ -7,7 +7,7 @@ import ./rules/search { Problem, Search }
 
 pub type Status = complete(Request) | unfinished(Problem)
 
-pub live asked = address.read(name => router.query(name))
+pub live asked = address.read(router.url)
 pub live status = status_of(@asked)
 pub live request: Request? = if @status is :complete(complete) { complete } else { none }
 pub live page = router.query("page") else ""

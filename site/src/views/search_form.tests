@@ -67,6 +67,21 @@ test "a damaged link clears nothing" {
     == ["Give both a first day and a last day."]
 }
 
+test "a list of countries that's only partly readable clears nothing" {
+  tab = open_tab("/?in={each("NO.XX", "XX.NO", "NO.is", "NO.", "NO&in=IS")}")
+  expect tab.texts(css("h1")) == ["Choose at least one country."] and tab.count(css(".result")) == 0
+  tab.click("Scandinavia")
+  expect tab.count(css(".result")) == 12
+}
+
+test "a list of outlets that's only partly readable clears nothing" {
+  outlets = each("tv.radio", "tv.stream", "tv.", "tv_2027-03-01_2027-03-01.tv", "tv&on=streaming")
+  tab = open_tab("/?on={outlets}")
+  expect tab.texts(css("h1")) == ["Choose at least one outlet."] and tab.count(css(".result")) == 0
+  tab.click("Television")
+  expect tab.count(css(".result")) == 12
+}
+
 test "words that match nothing lead back to the whole archive" {
   tab = open_tab("/")
   tab.type("Footage of", "camels")
