@@ -22,3 +22,39 @@ test "dates that are only partly readable are never filled in from elsewhere" {
   expect read("/?dates={dates}").request() fails search.Problem.no_date
   expect read("/?on=tv.streaming_{dates}").request() fails search.Problem.no_date
 }
+
+// These are the searches that the form can make, finished or not: it books each outlet once.
+test "any search comes back from its link" (drawn: Search, page: Text) {
+  var asked = Search { ..drawn, bookings: [] }
+  for booking in drawn.bookings { asked = asked.with_booking(booking) }
+  countries = Country.all.filter(it => asked.countries.has(it))
+  expect read("{link(asked, page)}") == Search { ..asked, countries }
+}
+
+test "words can't pass for another part of the link" {
+  asked = Search { ..example, words: each("&in=NO", "#", "?in=NO", "%26in=NO", " a+b ", "\n\\ø") }
+  expect read("{link(asked, asked.words)}") == asked
+}
+
+// People keep links, so writing and reading mustn't change together.
+test "a link's spelling stays as it is" {
+  night = Dates { first: Date.of(2027, 3, 5), last: Date.of(2027, 3, 5) }
+  asked = Search {
+    words: "fjord",
+    seconds: "7",
+    countries: Country.all,
+    bookings: [
+      Booking { outlet: :tv, own_dates: night },
+      Booking { outlet: :streaming },
+      Booking { outlet: :social, own_dates: Dates { ..night, first: none } },
+      Booking { outlet: :cinema },
+    ],
+    dates: Dates { first: Date.of(2, 1, 1), last: Date.of(9999, 12, 31) },
+  }
+
+  address = "/?q=fjord&s=7&in=NO.SE.DK.FI.IS.FO.GL.EE.DE.IE"
+    + "&on=tv_2027-03-05_2027-03-05.streaming.social__2027-03-05.cinema"
+    + "&dates=0002-01-01_9999-12-31&page=cuts"
+  expect "{link(asked, "cuts")}" == address
+  expect read(address) == asked
+}

@@ -1,4 +1,6 @@
 import test_tabs { css, open_tab, role }
+import time { Date }
+import ../address
 
 with test_tabs
 
@@ -109,4 +111,68 @@ test "a date that's half erased clears nothing, and can be typed again key by ke
   for digit in "08082027".chars { tab.press("{digit}") }
   expect tab.value("Last day") == "2027-08-08"
   expect tab.texts(css("h1")) == ["5 of 12 clips have 20 seconds you can air"]
+}
+
+type Offset = Int where 0 <= it <= 800
+
+type Edit =
+  | add_country(Country)
+  | remove_country(Country)
+  | toggle_outlet(Outlet)
+  | toggle_own_dates(Outlet)
+  | set_day(outlet: Outlet, is_first: Bool, offset: Offset)
+  | reload
+
+type Edits = List<Edit> where it.size <= 6
+
+fn with_day(dates: Dates, is_first: Bool, date: Date) -> Dates {
+  if is_first { Dates { ..dates, first: date } } else { Dates { ..dates, last: date } }
+}
+
+test "each edit changes its own part of the search, and the rest survives" (edits: Edits) {
+  set_time_limit(120s)
+  tab = open_tab("/?q=skagen&on=tv_2027-03-01_2028-02-29.streaming")
+  var countries = Set.of(search.example.countries), dates = search.example.dates
+  var booked = Map<Outlet, Dates?>()
+  booked[:tv] = dates
+  booked[:streaming] = none
+  for step in edits {
+    match step {
+      :add_country(country) => if not countries.has(country) {
+        tab.type("Add a country", country.label)
+        tab.click(role(:option, country.label))
+        countries.add(country)
+      }
+      :remove_country(country) => if countries.has(country) {
+        tab.click("Remove: {country.label}")
+        countries.swap_remove(country)
+      }
+      :toggle_outlet(outlet) => {
+        tab.click(outlet.label)
+        if booked.swap_remove(outlet) is none { booked[outlet] = none }
+      }
+      :toggle_own_dates(outlet) => if booked.get(outlet) is some(own) {
+        tab.click("Own dates for {outlet.noun}")
+        booked[outlet] = if own is none { dates } else { none }
+      }
+      :set_day(outlet, is_first, offset) => {
+        date = Date.from_day_number(Date { year: 2027, month: 1, day: 1 }.day_number() + offset)
+        label = if is_first { "First day" } else { "Last day" }
+        if booked.get(outlet) is some(some(own)) {
+          tab.type("{label} of {outlet.noun}", "{date}")
+          booked[outlet] = with_day(own, is_first, date)
+        } else {
+          tab.type(label, "{date}")
+          dates = with_day(dates, is_first, date)
+        }
+      }
+      :reload => tab.reload()
+    }
+
+    asked = address.read(tab.address())
+    expect (asked.words, asked.seconds, asked.dates) == ("skagen", "20", dates)
+    expect Set.of(asked.countries) == countries
+    expect Map.of(asked.bookings, it => (it.outlet, it.own_dates)) == booked
+    for outlet in Outlet.all { expect tab.is_checked(outlet.label) == booked.has(outlet) }
+  }
 }
