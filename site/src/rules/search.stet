@@ -11,6 +11,12 @@ pub data Dates { first: Date?, last: Date? }
 // An outlet runs for the search's dates, unless it has its own, as a single broadcast might.
 pub data Booking { outlet: Outlet, own_dates: Dates? = none }
 
+pub spec fn books_once(bookings: [Booking]) -> Bool {
+  every a in bookings {
+    every b in bookings { a.outlet != b.outlet or a == b }
+  }
+}
+
 pub data Search {
   words: Text,
   seconds: Text,
