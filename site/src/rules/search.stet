@@ -11,6 +11,7 @@ pub data Dates { first: Date?, last: Date? }
 // An outlet runs for the search's dates, unless it has its own, as a single broadcast might.
 pub data Booking { outlet: Outlet, own_dates: Dates? = none }
 
+// No outlet has two sets of dates. The form and its links have room for just one.
 pub spec fn books_once(bookings: [Booking]) -> Bool {
   every a in bookings {
     every b in bookings { a.outlet != b.outlet or a == b }
@@ -42,7 +43,12 @@ pub table Problem | advice: Str {
   backward_dates  | "The last day can’t come before the first."
 }
 
+spec fn Dates.are_complete(self) -> Bool {
+  (@first, @last) is (some(first), some(last)) and first <= last
+}
+
 pub fn Dates.days(self) -> Days {
+  claim succeeds == @are_complete()
   claim if succeeds {
     @first?.day_number() == result.first and @last?.day_number() == result.last
   }
@@ -70,8 +76,17 @@ spec fn Search.is_for(self, showing: Showing, booking: Booking) -> Bool {
     and dates.last?.day_number() == showing.days.last
 }
 
+spec fn Search.is_complete(self) -> Bool {
+  @seconds.to_int() is some(seconds)
+    and Length.of(seconds) is not none
+    and not @countries.is_empty()
+    and not @bookings.is_empty()
+    and every booking in @bookings { (booking.own_dates else @dates).are_complete() }
+}
+
 // One showing for each country on each outlet.
 pub fn Search.request(self) -> Request {
+  claim succeeds == @is_complete()
   claim if succeeds { @seconds.to_int() == result.seconds }
 
   // Nothing that was asked for goes unchecked.
@@ -106,11 +121,26 @@ pub fn Search.booking(self, outlet: Outlet) -> Booking? {
 }
 
 pub fn Search.without_outlet(self, outlet: Outlet) -> Search {
+  claim result == Search { ..self, bookings: result.bookings }
+  claim every other: Booking {
+    result.bookings.has(other) == (@bookings.has(other) and other.outlet != outlet)
+  }
+
+  claim if books_once(@bookings) { books_once(result.bookings) }
+
   Search { ..self, bookings: @bookings.filter(booking => booking.outlet != outlet) }
 }
 
 // Adds the booking, in place of any other for its outlet.
 pub fn Search.with_booking(self, booking: Booking) -> Search {
+  claim result == Search { ..self, bookings: result.bookings }
+  claim every other: Booking {
+    result.bookings.has(other)
+      == (other == booking or @bookings.has(other) and other.outlet != booking.outlet)
+  }
+
+  claim if books_once(@bookings) { books_once(result.bookings) }
+
   bookings = @without_outlet(booking.outlet).bookings + [booking]
   Search { ..self, bookings: bookings.sorted_by(it => Int(it.outlet)) }
 }
