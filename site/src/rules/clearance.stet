@@ -29,8 +29,14 @@ pub spec fn may_air_all(clip: Clip, request: Request, sound: Sound, span: Span) 
     and every second in span.from..span.to { may_air(clip, request, sound, second) }
 }
 
+pub spec fn is_uncleared(layer: Layer, request: Request, sound: Sound) -> Bool {
+  layer.is_aired(sound) and not rights.is_always_permitted(layer.agreements, request.showings)
+}
+
 // The layers that the audience would get, and that lack some permission.
 pub fn uncleared_layers(clip: Clip, request: Request, sound: Sound) -> List<Layer> {
+  claim result == clip.layers.filter(layer => is_uncleared(layer, request, sound))
+
   clip.layers.filter(
     layer => layer.is_aired(sound) and not rights.covers_all(layer.agreements, request.showings)
   )

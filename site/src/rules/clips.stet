@@ -45,6 +45,10 @@ pub data Clip {
 }
 
 pub fn Clip.has_footage_at(self, second: Int) -> Bool {
+  claim result == any layer in @layers {
+    layer.kind == :footage and any span in layer.spans { span.from <= second < span.to }
+  }
+
   @layers.any(layer => layer.kind == :footage and layer.is_at(second))
 }
 

@@ -2,6 +2,7 @@
 import text_search
 import ./clearance { Request }
 import ./clips { Clip }
+import ./spans { Span }
 import ./verdicts { Verdict }
 
 // The brief doesn't say how near a near miss is. Two letters are still worth writing.
@@ -18,6 +19,21 @@ pub fn Finding.group(self) -> Group {
     :blocked(miss) if miss.blockers.size <= most_blockers_in_near_miss => :near_miss
     else => :far_off
   }
+}
+
+// No clip is called out of reach while two permissions would clear some window of it.
+pub proof fn groups_mean_what_they_say(clip: Clip, request: Request) {
+  spec group = Finding { clip, verdict: verdicts.judge(clip, request) }.group()
+  spec with_sound = verdicts.has_stretch(clip, request, :kept)
+  spec muted = verdicts.has_stretch(clip, request, :muted)
+  spec is_near = any window: Span {
+    verdicts.is_window(clip, request, window)
+      and verdicts.blocker_count(clip, request, :kept, window) <= 2
+  }
+
+  claim (group == :ready) == with_sound
+  claim (group == :if_muted) == (muted and not with_sound)
+  claim (group == :near_miss) == (is_near and not muted and not with_sound)
 }
 
 // Each word has to be somewhere in the clip's description.

@@ -11,7 +11,12 @@ pub fn Span.between(start: Int, end: Int) -> Span? {
 
 pub fn Span.has(self, second: Int) -> Bool { @from <= second < @to }
 
-pub fn Span.length(self) -> Size { @to - @from }
+pub fn Span.length(self) -> Size {
+  // Other claims measure with this, so it's tied to the seconds that are really in the span.
+  claim @has(@from + result - 1) and not @has(@from + result)
+
+  @to - @from
+}
 
 pub fn Span.is_all(self, marks: [Bool]) -> Bool {
   claim result == (@to <= marks.size and every second in @from..@to { marks[second] })

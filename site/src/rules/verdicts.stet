@@ -4,6 +4,8 @@ import ./clips { Clip, Layer, Sound }
 import ./rights
 import ./spans { Span }
 
+part proofs/verdicts
+
 // A window of the wanted length, and the material in it that lacks permission.
 pub data Miss { window: Span, blockers: List<Layer> }
 
@@ -23,16 +25,25 @@ pub fn Verdict.span(self) -> Span? {
   }
 }
 
-spec fn has_stretch(clip: Clip, request: Request, sound: Sound) -> Bool {
+pub spec fn has_stretch(clip: Clip, request: Request, sound: Sound) -> Bool {
   any span: Span {
     span.length() >= request.seconds and may_air_all(clip, request, sound, span)
   }
 }
 
-spec fn has_window(clip: Clip, request: Request) -> Bool {
-  any span: Span {
-    span.length() == request.seconds and clip.has_footage_throughout(span)
+spec fn is_unbeaten(clip: Clip, request: Request, sound: Sound, span: Span) -> Bool {
+  every other: Span {
+    if may_air_all(clip, request, sound, other) { other.length() <= span.length() }
   }
+}
+
+// A piece of the wanted length that permissions alone could clear.
+pub spec fn is_window(clip: Clip, request: Request, span: Span) -> Bool {
+  span.length() == request.seconds and clip.has_footage_throughout(span)
+}
+
+spec fn has_window(clip: Clip, request: Request) -> Bool {
+  any span: Span { is_window(clip, request, span) }
 }
 
 pub fn judge(clip: Clip, request: Request) -> Verdict {
@@ -44,6 +55,10 @@ pub fn judge(clip: Clip, request: Request) -> Verdict {
     span.length() >= request.seconds and may_air_all(clip, request, :muted, span)
   }
 
+  // A card gives its stretch as the longest.
+  claim if result is :ready(span) { is_unbeaten(clip, request, :kept, span) }
+  claim if result is :if_muted(span) { is_unbeaten(clip, request, :muted, span) }
+
   // No usable clip is left off the shortlist, or muted for no reason.
   claim if has_stretch(clip, request, :kept) { result is :ready(_) }
   claim if has_stretch(clip, request, :muted) { result is :ready(_) | :if_muted(_) }
@@ -51,6 +66,8 @@ pub fn judge(clip: Clip, request: Request) -> Verdict {
   claim if result is :blocked(miss) {
     is_explained(clip, request, miss) and not miss.blockers.is_empty()
   }
+
+  claim if result is :blocked(miss) { has_fewest_blockers(clip, request, miss) }
 
   if clearance.longest_stretch(clip, request, :kept) is some(span)
       and span.length() >= request.seconds {
@@ -70,8 +87,13 @@ spec fn blocks(layer: Layer, request: Request, sound: Sound, window: Span) -> Bo
     and not rights.is_always_permitted(layer.agreements, request.showings)
 }
 
+pub spec fn blocker_count(clip: Clip, request: Request, sound: Sound, window: Span) -> Int {
+  clip.layers.count(layer => blocks(layer, request, sound, window))
+}
+
 // The material in a window that lacks some permission.
 pub fn blockers(clip: Clip, request: Request, sound: Sound, window: Span) -> List<Layer> {
+  claim result.size == blocker_count(clip, request, sound, window)
   claim every layer in result {
     clip.layers.has(layer) and blocks(layer, request, sound, window)
   }
@@ -80,23 +102,40 @@ pub fn blockers(clip: Clip, request: Request, sound: Sound, window: Span) -> Lis
     if blocks(layer, request, sound, window) { result.has(layer) }
   }
 
+  proof uncleared_layers_are_counted(clip, request, sound, window)
   clearance.uncleared_layers(clip, request, sound).filter(layer => layer.is_within(window))
 }
 
 spec fn is_explained(clip: Clip, request: Request, miss: Miss) -> Bool {
-  miss.window.length() == request.seconds
-    and clip.has_footage_throughout(miss.window)
+  is_window(clip, request, miss.window)
     and miss.blockers == blockers(clip, request, :kept, miss.window)
+}
+
+spec fn has_fewest_blockers(clip: Clip, request: Request, miss: Miss) -> Bool {
+  every other: Span {
+    if is_window(clip, request, other) {
+      miss.blockers.size <= blocker_count(clip, request, :kept, other)
+    }
+  }
 }
 
 // The window that needs the fewest permissions to air with its sound. Of those, it's the one with
 // the fewest days missing, and then the earliest.
 pub fn closest_miss(clip: Clip, request: Request) -> Miss? {
   claim if result is some(miss) { is_explained(clip, request, miss) }
+  claim if result is some(miss) { has_fewest_blockers(clip, request, miss) }
   claim if result is none { not has_window(clip, request) }
 
   shortfalls = clearance.uncleared_layers(clip, request, :kept)
     .map(layer => (layer, days_short(layer, request)))
+  prove every candidate: Span {
+    shortfalls.filter(((layer, _)) => layer.is_within(candidate)).size
+      == blocker_count(clip, request, :kept, candidate)
+  } by {
+    uncleared_layers_are_counted(clip, request, :kept, candidate)
+    pairs_are_counted(shortfalls, clearance.uncleared_layers(clip, request, :kept), candidate)
+  }
+
   window = try logged_windows(clip, request).min_by(candidate => {
     inside = shortfalls.filter(((layer, _)) => layer.is_within(candidate))
     (inside.size, inside.sum(((_, days)) => days))
@@ -106,18 +145,12 @@ pub fn closest_miss(clip: Clip, request: Request) -> Miss? {
 }
 
 fn logged_windows(clip: Clip, request: Request) -> List<Span> {
-  claim every window in result {
-    window.length() == request.seconds and clip.has_footage_throughout(window)
-  }
-
-  claim if result.is_empty() { not has_window(clip, request) }
+  claim every span: Span { result.has(span) == is_window(clip, request, span) }
 
   var windows = List<Span>()
   for to in request.seconds..=clip.length {
     invariant every span: Span {
-      if span.to < to and span.length() == request.seconds and clip.has_footage_throughout(span) {
-        not windows.is_empty()
-      }
+      windows.has(span) == (span.to < to and is_window(clip, request, span))
     }
 
     window = Span { from: to - request.seconds, to }
