@@ -2,6 +2,7 @@ import time { Date }
 import ../archive/archive
 import ./clips { Layer }
 import ./rights { Country, Outlet }
+import ./samples { licensed, unlicensed }
 import ./search { Booking, Dates, Search }
 
 fn ids(words: Str, group: Group) -> Text {
@@ -21,6 +22,17 @@ test "every word has to match, whatever its case or accents" {
   expect ids("tromso", :far_off) == "tromso"
   expect ids("harbor camel", :ready) == ""
   expect find(archive.all, "", search.example.request()).size == 18
+}
+
+test "two blockers are a near miss, and three are out of reach unless a window avoids one" {
+  two = [licensed(:footage, 0, 30), unlicensed(:artwork, 0, 30), unlicensed(:music, 0, 30)]
+  sampled = [
+    samples.clip(30, two),
+    samples.clip(30, two + [unlicensed(:voice, 0, 10)]),
+    samples.clip(30, two + [unlicensed(:voice, 0, 11)]),
+  ]
+  groups = sampled.map(it => find([it], "", samples.request(20))[0].group())
+  expect groups == [:near_miss, :near_miss, :far_off]
 }
 
 // The slow model looks up each country, outlet and calendar day by itself.

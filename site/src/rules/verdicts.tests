@@ -35,3 +35,37 @@ test "a window never takes in seconds that nobody logged" {
   sample = clip(40, [licensed(:footage, 0, 19), licensed(:footage, 21, 40)])
   expect judge(sample, request(20)) == :too_short
 }
+
+type Wanted = Size where 1 <= it <= 12
+
+test "a miss has the fewest blockers, then the fewest days missing, and then comes first" (
+  layers: samples.DrawnLayers,
+  seconds: Wanted,
+) {
+  (sample, wanted) = (samples.drawn_clip(layers), samples.wide_request(seconds))
+  var costs = List<(Int, Int, Int)>()
+  for from in 0..=sample.length - seconds {
+    var days_missing = Map<Text, Int>(), logged = Set<Int>()
+    for second in from..from + seconds {
+      for layer in sample.layers {
+        if not layer.spans.any(it => it.from <= second < it.to) { continue }
+        if layer.kind == :footage { logged.add(second) }
+        lacking = samples.references_by_day(layer, wanted).count(it => it.is_empty())
+        if lacking > 0 { days_missing[layer.title] = lacking }
+      }
+    }
+
+    if logged.size == seconds {
+      costs.push((days_missing.size, days_missing.values().sum(), from))
+    }
+  }
+
+  cost = closest_miss(sample, wanted).map(
+    miss => (
+      Int(miss.blockers.size),
+      miss.blockers.sum(it => days_short(it, wanted)),
+      Int(miss.window.from),
+    )
+  )
+  expect cost == costs.min()
+}
