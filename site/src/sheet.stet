@@ -3,6 +3,7 @@ import csv
 import ./rules/clearance { Request }
 import ./rules/clips { Clip, Layer }
 import ./rules/cuts { Cut }
+import ./rules/rights
 import ./wording
 
 const headings: List<Text> = [
@@ -14,11 +15,7 @@ pub fn write(entries: [(Clip, Cut)], request: Request) -> Text {
   out.write_row(headings)
   for (clip, cut) in entries {
     about = cut_cells(clip, cut, request)
-    for layer in clip.layers {
-      if layer.is_aired(cut.sound) and layer.is_within(cut.span) {
-        out.write_row((copy about) + layer_cells(layer, request))
-      }
-    }
+    for layer in cut.material(clip) { out.write_row((copy about) + layer_cells(layer, request)) }
 
     if not clip.has_footage_throughout(cut.span) {
       out.write_row(about + ["Unlogged seconds", "", "No permission is on record."])
@@ -46,12 +43,9 @@ fn cut_cells(clip: Clip, cut: Cut, request: Request) -> List<Text> {
 fn with_hours(second: Int) -> Text { "00:{wording.timecode(second).pad_start(5, fill: '0')}" }
 
 fn layer_cells(layer: Layer, request: Request) -> List<Text> {
-  relied_on = layer.agreements.filter(
-    agreement => request.showings.any(showing => agreement.part_of(showing) is not none)
-  )
   [
     layer.title,
-    relied_on.map(it => it.reference).join(" "),
+    rights.relied_on(layer.agreements, request.showings).map(it => it.reference).join(" "),
     wording.shortfall(layer, request).join(" "),
   ]
 }

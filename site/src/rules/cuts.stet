@@ -1,6 +1,6 @@
 // A piece of a clip that the producer has picked.
 import ./clearance { Request, may_air_all }
-import ./clips { Clip, Sound }
+import ./clips { Clip, Layer, Sound }
 import ./spans { Span }
 import ./verdicts { Verdict }
 
@@ -11,6 +11,18 @@ pub fn suggest(clip: Clip, request: read Request?) -> Cut {
   verdict = request.map(it => verdicts.judge(clip, it)) else Verdict.too_short
   span = verdict.span() else Span { from: 0, to: clip.length }
   Cut { clip_id: clip.id, span, sound: if verdict is :if_muted(_) { :muted } else { :kept } }
+}
+
+// All that the audience would see or hear in it.
+pub fn Cut.material(self, clip: Clip) -> List<Layer> {
+  claim every layer: Layer {
+    result.has(layer)
+      == (clip.layers.has(layer) and any second in @span.from..@span.to {
+        clearance.reaches_audience(layer, @sound, second)
+      })
+  }
+
+  clip.layers.filter(layer => layer.is_aired(@sound) and layer.is_within(@span))
 }
 
 pub type Fitness = usable | short | blocked

@@ -38,6 +38,10 @@ pub data Agreement {
   term: Days,
 }
 
+spec fn Agreement.permits(self, country: Country, outlet: Outlet, day: Int) -> Bool {
+  @countries.has(country) and @outlets.has(outlet) and @term.first <= day <= @term.last
+}
+
 // The rule for one piece of material on one day, which the claims measure the code against.
 pub spec fn is_permitted(
   agreements: [Agreement],
@@ -45,11 +49,7 @@ pub spec fn is_permitted(
   outlet: Outlet,
   day: Int,
 ) -> Bool {
-  any agreement in agreements {
-    agreement.countries.has(country)
-      and agreement.outlets.has(outlet)
-      and agreement.term.first <= day <= agreement.term.last
-  }
+  any agreement in agreements { agreement.permits(country, outlet, day) }
 }
 
 pub spec fn is_always_permitted(agreements: [Agreement], wanted: [Showing]) -> Bool {
@@ -67,8 +67,39 @@ fn Agreement.applies_to(self, showing: Showing) -> Bool {
 
 // The days of a showing that this agreement permits, if there are any.
 pub fn Agreement.part_of(self, showing: Showing) -> Days? {
+  claim every day: Int {
+    (result is some(part) and part.has(day))
+      == (showing.days.has(day) and @permits(showing.country, showing.outlet, day))
+  }
+
+  claim if result is some(part) {
+    showing.days.has(part.first) and @permits(showing.country, showing.outlet, part.first)
+  }
+
   (first, last) = (max(@term.first, showing.days.first), min(@term.last, showing.days.last))
   if @applies_to(showing) and first <= last { Days { first, last } } else { none }
+}
+
+// The agreements that a clearance sheet cites: those that permit some of what's wanted.
+pub fn relied_on(agreements: [Agreement], wanted: [Showing]) -> List<Agreement> {
+  claim every agreement: Agreement {
+    result.has(agreement)
+      == (agreements.has(agreement) and any showing in wanted {
+        any day in showing.days.first..=showing.days.last {
+          agreement.permits(showing.country, showing.outlet, day)
+        }
+      })
+  }
+
+  // Someone who looks up only these finds all that the full file would permit.
+  claim every showing in wanted {
+    every day in showing.days.first..=showing.days.last {
+      is_permitted(result, showing.country, showing.outlet, day)
+        == is_permitted(agreements, showing.country, showing.outlet, day)
+    }
+  }
+
+  agreements.filter(agreement => wanted.any(showing => agreement.part_of(showing) is not none))
 }
 
 // The days of a showing that no agreement permits.

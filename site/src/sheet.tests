@@ -1,0 +1,83 @@
+import ./address
+import ./archive/archive
+import ./rules/clips { Sound }
+import ./rules/samples { Second, span }
+
+// The Cut, Material, Agreements and Missing columns, for a cut with its sound and a link's search.
+fn lines(clip_id: Str, from: Size, to: Size, link: Str) -> List<Text> {
+  clip = archive.find(clip_id) else panic("no such clip")
+  cut = Cut { clip_id, span: span(from, to), sound: :kept }
+  rows = csv.rows(write([(clip, cut)], address.read(link).request()), ',')
+  rows[1..].map(row => (row[4..5] + row[6..]).join("|"))
+}
+
+test "several countries and outlets cite each agreement that they need, once" {
+  expect lines("gothenburg", 12, 40, "/") == [
+    "Cleared|Cranes at work|GB-201 GB-202 GB-203 GB-204|",
+    "Cleared|Steel Lullaby|MUS-24 MUS-25 MUS-28|",
+  ]
+}
+
+test "an agreement is cited for its first day or its last, and not for the day beyond" {
+  (dates, cited) = each(
+    ("2027-10-15_2027-10-15", "GB-203"),
+    ("2027-10-15_2027-10-16", "GB-203 GB-204"),
+    ("2027-10-16_2027-10-16", "GB-204"),
+  )
+  expect lines("gothenburg", 12, 40, "/?in=IS&on=streaming&dates={dates}")
+    == ["Cleared|Cranes at work|{cited}|", "Cleared|Steel Lullaby|MUS-25|"]
+}
+
+test "one outlet's dates don't bring in another outlet's agreement" {
+  expect lines("gothenburg", 12, 40, "/?in=FI&on=tv.streaming_2027-03-01_2027-03-31")
+    == ["Cleared|Cranes at work|GB-202 GB-203|", "Cleared|Steel Lullaby|MUS-24 MUS-25|"]
+}
+
+test "a one-day gap is given beside the agreements that leave it" {
+  expect lines("copenhagen", 0, 20, "/?in=NO.DK") == [
+    "NOT CLEARED|Canal tracking shot|CP-301 CP-302 CP-303|"
+      + "One day short: streaming in Norway and Denmark on 1 Sep 2027.",
+    "NOT CLEARED|Café chatter|OWN-1|",
+  ]
+}
+
+test "the whole file has its headings, and its times can't be taken for minutes" {
+  clip = archive.find("bergen") else panic("no such clip")
+  cut = Cut { clip_id: "bergen", span: span(54, 64), sound: :muted }
+  expect write([(clip, cut)], address.read("/?in=NO&on=tv").request())
+    == "\u{feff}Clip,In,Out,Sound,Cut,For,Material,Agreements,Missing\r\n"
+      + "Morning at the old wharf,00:00:54,00:01:04,muted,Cleared,"
+      + "television in Norway from 1 Mar 2027 to 29 Feb 2028,Wharf from the water,OWN-1,\r\n"
+}
+
+test "a drawn cut's sheet agrees with a day-by-day model" (
+  layers: samples.DrawnLayers,
+  a: Second,
+  b: Second,
+  sound: Sound,
+) {
+  (clip, request) = (samples.drawn_clip(layers), samples.wide_request(5))
+  (from, to) = (min(a, b), max(a, b) + 1)
+
+  // Each row has its material, the agreements that it cites, and whether anything is missing.
+  var expected = List<(Text, Text, Bool)>(), logged = Set<Int>()
+  for layer in clip.layers {
+    (start, end) = (max(from, layer.spans[0].from), min(to, layer.spans[0].to))
+    if start >= end or sound == :muted and layer.kind is :music | :voice | :ambience { continue }
+    for second in start..end {
+      if layer.kind == :footage { logged.add(second) }
+    }
+
+    by_day = samples.references_by_day(layer, request)
+    cited = layer.agreements.map(it => it.reference).filter(it => by_day.any(day => day.has(it)))
+    expected.push((layer.title, cited.join(" "), by_day.any(day => day.is_empty())))
+  }
+
+  if logged.size < to - from { expected.push(("Unlogged seconds", "", true)) }
+  standing = if expected.any(row => row.2) { "NOT CLEARED" } else { "Cleared" }
+
+  cut = Cut { clip_id: clip.id, span: span(from, to), sound }
+  rows = csv.rows(write([(clip, cut)], request), ',')
+  expect rows[1..].map(row => (row[6], row[7], row[8] != "")) == expected
+  expect rows[1..].all(row => row[4] == standing)
+}
