@@ -14,7 +14,45 @@ pub type Compromise =
   | wait_until(Date)
   | shorten(Size)
 
+// What its label says that the producer will go without.
+spec fn Compromise.gives_up(self, country: Country, outlet: Outlet, day: Int) -> Bool {
+  match self {
+    :drop_countries(dropped) => dropped.has(country)
+    :drop_outlets(dropped) => dropped.has(outlet)
+    :end_by(limit) => day > limit.day_number()
+    :wait_until(limit) => day < limit.day_number()
+    :shorten(_) => false
+  }
+}
+
 pub fn Compromise.apply_to(self, asked: Search) -> Search {
+  // It asks for nothing new, and for all the rest.
+  claim every country: Country {
+    every outlet: Outlet {
+      every day: Int {
+        result.asks_for(country, outlet, day)
+          == (asked.asks_for(country, outlet, day) and not @gives_up(country, outlet, day))
+      }
+    }
+  }
+
+  // The form's other fields stay as they were.
+  claim result == match self {
+    :drop_countries(_) => Search { ..asked, countries: result.countries }
+    :drop_outlets(_) => Search { ..asked, bookings: result.bookings }
+    :end_by(_) | :wait_until(_) => Search {
+      ..asked,
+      dates: result.dates,
+      bookings: result.bookings,
+    }
+    :shorten(_) => Search { ..asked, seconds: result.seconds }
+  }
+
+  claim if self is :shorten(seconds) { result.seconds.to_int() == seconds }
+
+  // So it survives the link that offers it.
+  claim if search.books_once(asked.bookings) { search.books_once(result.bookings) }
+
   match self {
     :drop_countries(dropped) => Search {
       ..asked,
@@ -41,24 +79,54 @@ fn Compromise.narrow(self, dates: Dates) -> Dates {
   }
 }
 
+// Whether it names only things that were asked for, and at least one.
+spec fn Compromise.is_part_of(self, request: Request) -> Bool {
+  match self {
+    :drop_countries(dropped) => not dropped.is_empty()
+      and every country in dropped { request.showings.any(it => it.country == country) }
+    :drop_outlets(dropped) => not dropped.is_empty()
+      and every outlet in dropped { request.showings.any(it => it.outlet == outlet) }
+    :shorten(seconds) => seconds < request.seconds <= 2 * seconds
+    else => true
+  }
+}
+
 // Any one of these gives the clip a long enough stretch with its sound.
 pub fn find(clip: Clip, asked: Search) -> List<Compromise> {
   claim every compromise in result { is_ready(clip, compromise.apply_to(asked)) }
+  claim every compromise in result {
+    asked.request() returns request and compromise.is_part_of(request)
+  }
 
   request = asked.request() catch _ { return [] }
   if is_ready(clip, asked) { return [] }
+  prove every guess: Compromise {
+    if guess.drops_nothing() { identical(guess.apply_to(asked), asked) }
+  }
+
   guesses(clip, request).filter(guess => is_ready(clip, guess.apply_to(asked)))
 }
 
 fn is_ready(clip: Clip, asked: Search) -> Bool {
+  claim result == (asked.request() returns wanted and verdicts.has_stretch(clip, wanted, :kept))
+
   request = asked.request() catch _ { return false }
   verdicts.judge(clip, request) is :ready(_)
 }
 
+spec fn Compromise.drops_nothing(self) -> Bool { self is :drop_countries([]) | :drop_outlets([]) }
+
 // Each guess steps around all the gaps of the closest miss. Some leave nothing to ask for.
 fn guesses(clip: Clip, request: Request) -> List<Compromise> {
+  proved require not verdicts.has_stretch(clip, request, :kept)
+  claim every guess in result { guess.drops_nothing() or guess.is_part_of(request) }
+
   blockers = verdicts.closest_miss(clip, request)?.blockers else []
   gaps = blockers.flat_map(layer => rights.missing(layer.agreements, request.showings))
+  prove every gap in gaps {
+    any it in request.showings { it.country == gap.country and it.outlet == gap.outlet }
+  }
+
   var found: List<Compromise> = [
     :drop_countries(Country.all.filter(country => gaps.any(gap => gap.country == country))),
     :drop_outlets(Outlet.all.filter(outlet => gaps.any(gap => gap.outlet == outlet))),

@@ -126,6 +126,10 @@ pub fn missing(agreements: [Agreement], wanted: [Showing]) -> List<Showing> {
     }
   }
 
+  claim every gap in result {
+    any it in wanted { it.country == gap.country and it.outlet == gap.outlet }
+  }
+
   wanted.flat_map(showing => missing_days(agreements, showing)
     .map(gap => Showing { ..showing, days: gap }))
 }

@@ -47,6 +47,10 @@ spec fn Dates.are_complete(self) -> Bool {
   (@first, @last) is (some(first), some(last)) and first <= last
 }
 
+pub spec fn Dates.include(self, day: Int) -> Bool {
+  (@first, @last) is (some(first), some(last)) and first.day_number() <= day <= last.day_number()
+}
+
 pub fn Dates.days(self) -> Days {
   claim succeeds == @are_complete()
   claim if succeeds {
@@ -74,6 +78,12 @@ spec fn Search.is_for(self, showing: Showing, booking: Booking) -> Bool {
   showing.outlet == booking.outlet
     and dates.first?.day_number() == showing.days.first
     and dates.last?.day_number() == showing.days.last
+}
+
+pub spec fn Search.asks_for(self, country: Country, outlet: Outlet, day: Int) -> Bool {
+  @countries.has(country) and any booking in @bookings {
+    booking.outlet == outlet and (booking.own_dates else @dates).include(day)
+  }
 }
 
 spec fn Search.is_complete(self) -> Bool {
@@ -114,6 +124,17 @@ pub fn Search.request(self) -> Request {
 
   if showings.is_empty() { fail Problem.no_outlet }
   Request { showings, seconds }
+}
+
+pub proof fn a_request_is_what_was_asked_for(
+  asked: Search,
+  country: Country,
+  outlet: Outlet,
+  day: Int,
+) {
+  claim if asked.request() returns request {
+    request.showings.any(it => it.has(country, outlet, day)) == asked.asks_for(country, outlet, day)
+  }
 }
 
 pub fn Search.booking(self, outlet: Outlet) -> Booking? {
