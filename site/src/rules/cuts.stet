@@ -8,6 +8,15 @@ pub data Cut { clip_id: Text, span: Span, sound: Sound }
 
 // The cut that a clip's card is about, or else the whole clip.
 pub fn suggest(clip: Clip, request: read Request?) -> Cut {
+  claim result.clip_id == clip.id and result.span.to <= clip.length
+
+  // A shortlisted clip opens on a cut that can be used, and is muted only if it has to be.
+  claim if request is some(wanted) and verdicts.has_stretch(clip, wanted, :muted) {
+    result.span.length() >= wanted.seconds
+      and may_air_all(clip, wanted, result.sound, result.span)
+      and (result.sound == :kept) == verdicts.has_stretch(clip, wanted, :kept)
+  }
+
   verdict = request.map(it => verdicts.judge(clip, it)) else Verdict.too_short
   span = verdict.span() else Span { from: 0, to: clip.length }
   Cut { clip_id: clip.id, span, sound: if verdict is :if_muted(_) { :muted } else { :kept } }

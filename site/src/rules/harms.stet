@@ -1,7 +1,8 @@
 // What would get a broadcaster into trouble, said without reference to how clearance is defined.
 import ./clearance { Request }
-import ./clips { Clip, Layer }
+import ./clips { Clip, Layer, Sound }
 import ./rights { Showing }
+import ./spans { Span }
 import ./verdicts
 
 // Whether the stretch that the shortlist offers would put this material in front of an audience.
@@ -57,6 +58,27 @@ pub proof fn nothing_is_offered_where_nobody_agreed(
   )
 
   offered_only_if_permitted(clip, request, layer)
+}
+
+// Adding a country, an outlet or some days can't make a blocker go away.
+pub proof fn asking_for_more_never_clears_more(
+  clip: Clip,
+  less: Request,
+  more: Request,
+  sound: Sound,
+  span: Span,
+) {
+  require every small in less.showings {
+    any large in more.showings {
+      (large.country, large.outlet) == (small.country, small.outlet)
+        and large.days.first <= small.days.first
+        and small.days.last <= large.days.last
+    }
+  }
+
+  claim if clearance.is_cleared(clip, more, sound, span) {
+    clearance.is_cleared(clip, less, sound, span)
+  }
 }
 
 proof fn offered_only_if_permitted(clip: Clip, request: Request, layer: Layer) {

@@ -46,6 +46,7 @@ pub fn matches(clip: Clip, words: Str) -> Bool {
 pub fn find(archive: [Clip], words: Str, request: Request) -> List<Finding> {
   claim every finding in result { finding.verdict == verdicts.judge(finding.clip, request) }
   claim every clip in archive { result.any(it => it.clip == clip) == matches(clip, words) }
+  claim result.size == archive.count(clip => matches(clip, words))
 
   archive
     .filter(clip => matches(clip, words))
