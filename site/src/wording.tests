@@ -33,3 +33,13 @@ test "each separate gap gets its own sentence" {
   ]
   expect shortfall(unlicensed(:music, 0, 1), request) == ["No permission is on record."]
 }
+
+test "a gap is put down to all the countries only if none of them is covered" {
+  layer = Layer { ..unlicensed(:music, 0, 1), agreements: [agreement([:norway], [:tv], 0, 0)] }
+  countries: List<Country> = [:norway, :sweden, :denmark]
+  wanted = countries.flat_map(it => [showing(it, :tv, 0, 0), showing(it, :cinema, 0, 0)])
+  expect shortfall(layer, Request { showings: wanted, seconds: 1 }) == [
+    "One day short: cinema in all 3 countries on 1 Jan 1970.",
+    "One day short: television in Sweden and Denmark on 1 Jan 1970.",
+  ]
+}

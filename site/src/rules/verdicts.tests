@@ -31,6 +31,18 @@ test "between two single blockers, the one that lacks fewer days is named" {
   expect days_short(nearly, request(20)) == 1
 }
 
+test "one blocker that lacks every day beats two that each lack one" {
+  nearly = [agreement([:norway], [:tv], 0, 19)]
+  lone = unlicensed(:footage, 20, 40)
+  layers = [
+    Layer { ..unlicensed(:footage, 0, 20), agreements: nearly },
+    Layer { ..unlicensed(:artwork, 0, 20), agreements: nearly },
+    lone,
+  ]
+  expect closest_miss(clip(40, layers), request(20))
+    == Miss { window: span(20, 40), blockers: [lone] }
+}
+
 test "a window never takes in seconds that nobody logged" {
   sample = clip(40, [licensed(:footage, 0, 19), licensed(:footage, 21, 40)])
   expect judge(sample, request(20)) == :too_short

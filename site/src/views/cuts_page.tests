@@ -27,6 +27,17 @@ test "kept cuts outlast a reload, and are checked again when the search changes"
   ]
 }
 
+test "a short cut is still cleared, and a muted one isn't blamed on its sound" {
+  tab = open_tab("/?page=gothenburg")
+  tab.click("Mute the sound")
+  tab.type("Out", "17")
+  tab.click("Add to cut list")
+  tab.click("Cut list (1)")
+  expect tab.texts(css(".status")) == ["Cleared"]
+  tab.click("Cinema")
+  expect tab.texts(css(".status")) == ["Blocked by Cranes at work"]
+}
+
 test "two tabs share the list, and Undo keeps what the other one added" {
   first = open_tab("/?page=bergen")
   second = open_tab("/?page=bergen")

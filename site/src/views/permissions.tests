@@ -69,3 +69,17 @@ test "the tabs mark the material that lacks permission, whether it's seen or hea
   tab = open_tab("/?page=bergen")
   expect tab.texts(css("[role=tab]:has(.lacking)")) == ["Singing fishmonger", "Herring Waltz"]
 }
+
+test "each outlet's calendar runs over its own dates" {
+  tab = open_tab("/?page=copenhagen&on=tv_2027-03-05_2027-03-06.streaming")
+  expect tab.texts(css(".ends span")) == ["5 Mar 2027", "6 Mar 2027", "1 Mar 2027", "29 Feb 2028"]
+}
+
+test "the letter asks for each of several gaps" {
+  tab = open_tab("/?page=copenhagen&in=NO&on=tv.streaming.cinema")
+  tab.click("Draft a request")
+  tab.click("Copy the letter")
+  copied = tab.copied() else panic("nothing was copied")
+  expect copied.lines().filter(line => line.starts_with("- "))
+    == ["- streaming in Norway on 1 Sep 2027", "- cinema in Norway from 1 Mar 2027 to 29 Feb 2028"]
+}

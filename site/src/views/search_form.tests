@@ -23,6 +23,20 @@ test "ending the day before a gap clears a clip, and ending on it doesn't" {
   expect tab.value("Last day") == "2027-03-31"
 }
 
+test "each preset asks for all that its name says" {
+  tab = open_tab("/?on=tv")
+  tab.click("Scandinavia")
+  tab.click("5 years")
+  expect tab.texts(css(".purpose"))
+    == ["For television in Norway, Sweden and Denmark from 1 Mar 2027 to 29 Feb 2032."]
+  tab.click("All Nordic")
+  tab.click("1 year")
+  expect tab.texts(css(".purpose")) == [
+    "For television in Norway, Sweden, Denmark, Finland, Iceland, Faroe Islands and Greenland "
+      + "from 1 Mar 2027 to 29 Feb 2028.",
+  ]
+}
+
 test "one more second drops a clip that had exactly twenty" {
   tab = open_tab("/")
   tab.type("Seconds in one piece", "21")
