@@ -23,13 +23,6 @@ proof fn countries_read_back(countries: [Country]) {
   if countries.size > 0 { list_splits_back(countries.map(country => country.code)) }
 }
 
-proof fn booking_reads_back(booking: Booking) {
-  claim read_booking(write_booking(booking)) == booking
-  claim not write_booking(booking).has('.')
-
-  if booking.own_dates is some(dates) { dates_read_back(dates) }
-}
-
 proof fn bookings_read_back(bookings: [Booking]) {
   require search.books_once(bookings)
   claim every booking: Booking {
@@ -38,8 +31,6 @@ proof fn bookings_read_back(bookings: [Booking]) {
 
   prove every booking in bookings {
     read_booking(write_booking(booking)) == booking and not write_booking(booking).has('.')
-  } by {
-    booking_reads_back(booking)
   }
 
   if bookings.size > 0 { list_splits_back(bookings.map(write_booking)) }
@@ -51,7 +42,6 @@ proof fn list_splits_back(items: [[u8]]) {
 
   last = items.size - 1
   if last > 0 { list_splits_back(items[..last]) }
-  parts_join(items[..last].join("."), '.', items[last])
 }
 
 proof fn blanks_stay_blank() {
@@ -86,7 +76,6 @@ proof fn bookings_are_read_in_full(text: Str) {
   }
 
   if found.first() is some(first) {
-    prove found.has(first)
     prove every entry in text.parts('.') {
       read_booking(entry) is some(booking)
         and found.has(booking)
