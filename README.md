@@ -34,28 +34,44 @@ Where the brief is silent, the page decides:
 
 ## What's proved
 
-These hold for any clips, agreements and search, whenever the call returns. The claims are in site/src/rules.
+These hold for any clips, agreements and search, whenever the call returns. The claims are in site/src/rules and site/src/address.stet. They're about the answers that the screens are given, and none says what a screen draws.
 
-- A search that's accepted is checked for each of its countries on each of its outlets, over that outlet's dates, and for nothing else (search.stet).
+**The search**
+
+- A search's words, seconds, countries, outlets and dates all come back from its link, finished or not. Only the order of its lists, and repeats in them, can change. That needs each outlet to have one set of dates, which is proved of every search that's read, and is kept by booking or dropping an outlet and by taking a smaller search (address.stet).
+- In any address, the seconds, countries, outlets and dates that are given are read in full or left blank (address.stet). The proof stops at damage that leaves a well-formed link. One that's cut off after `in=NO` asks for Norway, and a field whose name is damaged counts as left out. Each screen of results says what it was cleared for.
+- A search is accepted exactly when it's complete. It's then checked for each of its countries on each of its outlets, over that outlet's dates, and for nothing else (search.stet).
+
+**Clearance**
+
 - The permissions found missing are exactly the requested countries, outlets and days that no agreement covers (days.stet, rights.stet).
 - A second is found cleared, with sound or muted, exactly when the rules say so. So is a cut (clearance.stet, cuts.stet).
-- A clip is judged ready exactly when it has a long enough cleared stretch, and ready if muted exactly when it has one only without its sound. The stretch that's offered is cleared throughout (verdicts.stet).
-- A miss names at least one blocker, and its blockers are exactly the uncleared material in its window. A clip is called too short only if it lacks that much logged footage in one piece (verdicts.stet).
-- An offered stretch never airs material that has no paperwork, that lapses on a wanted day, or that has no agreement for a wanted country and outlet (harms.stet).
+- An offered stretch never airs material that has no paperwork, that lapses on a wanted day, or that has no agreement for a wanted country and outlet. Asking for more countries, outlets or days never clears a cut that was blocked (harms.stet).
+- The material that's found for the sheet is exactly what a cut airs. The agreements to cite are exactly those that permit some wanted country, outlet and day, and they alone permit as much of the request as the full file does (cuts.stet, rights.stet). Putting them into rows is only tested.
+
+**The shortlist**
+
+- It has just the clips that match the words (shortlist.stet). Whether a clip matches is only tested.
+- A clip is ready exactly when it has a long enough cleared stretch, and ready if muted exactly when it has one only without its sound. The stretch that's offered is cleared throughout, and none is longer with the same sound. Such a clip opens on a cut that's cleared and long enough (verdicts.stet, cuts.stet).
+- A miss names at least one blocker, its blockers are exactly the uncleared material in its window, and no window of logged footage of that length has fewer. So a miss is near exactly when some such window has one or two. A clip is called too short only if it lacks that much logged footage in one piece (verdicts.stet, shortlist.stet).
+- A smaller search asks for nothing new, and gives up exactly the countries, outlets or days that it names, or else only seconds. It never offers to drop a country or an outlet that wasn't asked for, and a shorter length is at least half of the wanted one (compromises.stet). Putting its label into words is only tested.
+
+## What's checked at run time
 
 A smaller search is a guess, which is checked on every call by judging the clip again, and is offered only if that passes. Some that would work aren't found.
 
 ## What's only tested
 
-- Matching words, grouping and ordering the results, and choosing the window with the fewest blockers.
-- That a complete search is accepted, and that it's read correctly from the form and the address.
-- All that's drawn or put into words: timelines, calendars, sentences, the letter and the sheet. Page tests read these back, and compare them with answers worked out by hand.
+- Matching words and ordering the results.
+- Choosing between windows that have equally few blockers: the fewest days missing, and then the earliest. This is compared with a slow model, on generated clips.
+- That the form makes the edit that was meant, and that the browser keeps the link. Generated edits are made on the page and compared with a model. The presets and the advice for an unfinished search have examples.
+- All that's drawn or put into words: timelines, calendars, sentences, the letter and the sheet. Tests read these back, and compare them with answers worked out by hand.
 - Trimming, playing, saving cuts, using two tabs, and fitting a phone.
 
-Verdicts on the archive are also compared with a slow model that looks up each day by itself.
+Verdicts on the archive, and the sheets of generated cuts, are also compared with slow models that look up each day by itself.
 
 ## The code
 
-In site/src, rules/ has the rules, archive/ the data, pictures/ the drawn footage and views/ the screens. desk.stet holds the search, and cut_list.stet the saved cuts.
+In site/src, rules/ has the rules, archive/ the data, pictures/ the drawn footage and views/ the screens. desk.stet holds the search, address.stet its link, and cut_list.stet the saved cuts. The longer proofs are in a proofs/ folder beside their module.
 
 The page uses Stet's look, icons, data table, MultiSelect, range slider, tabs, dialog, toasts and tooltips. It leaves out extra/panes, since the search form gains nothing from being resized, and shortcuts, since there are few commands and the keyboard reaches them all. The results are cards and not a data table, because each is mostly a picture and a timeline, and the rules fix their order.
