@@ -98,6 +98,23 @@ test "a list of outlets that's only partly readable clears nothing" {
   expect tab.count(css(".result")) == 12
 }
 
+test "a link that was cut off, or escaped by a mail program, clears nothing" {
+  sent = "/?q=harbor&s=20&in=NO.IS&on=tv_2027-03-05_2027-03-05.cinema&dates=2030-01-01_2030-12-31"
+  tab = open_tab(
+    each(Text(sent.cut_text(".IS").0), Text(sent.cut_text(".cinema").0), sent.replace("&", "&amp;"))
+  )
+  expect tab.count(css(".result")) == 0
+  tab.visit(sent)
+  expect tab.count(css(".result")) == 12
+}
+
+test "a link that leaves the search unfinished is blamed, and an edit in the form isn't" {
+  tab = open_tab(each("/?in=NO.XX", "/?q=harbor&s=20&in=NO"))
+  expect tab.has_text(css("main"), "It may have been cut off or damaged")
+  tab.type("Seconds in one piece", "0")
+  expect not tab.has_text(css("main"), "It may have been cut off or damaged")
+}
+
 test "words that match nothing lead back to the whole archive" {
   tab = open_tab("/")
   tab.type("Footage of", "camels")
