@@ -31,6 +31,47 @@ test "any search comes back from its link" (drawn: Search, page: Text) {
   expect read("{link(asked, page)}") == Search { ..asked, countries }
 }
 
+type Day = Int where 0 <= it <= 2000
+
+fn dates_between(a: Day, b: Day) -> Dates {
+  start = Date { year: 2026, month: 1, day: 1 }
+  Dates { first: start.plus_days(min(a, b)), last: start.plus_days(max(a, b)) }
+}
+
+// The link cut off at each place, without each field, with each name mangled, and escaped as HTML.
+fn damaged(address: Str) -> List<Text> {
+  var found = List<Text>()
+  for size in "/?q".size..address.size { found.push(address.first_bytes(size)) }
+  for pair in address.split('&').list()[1..] {
+    found.push(address.replace("&{pair}", ""))
+    found.push(address.replace("&{pair}", "&%20{pair}"))
+  }
+
+  found + [address.replace("&", "&amp;")]
+}
+
+test "a link that loses a piece asks for all that was sent, or for nothing" (
+  countries: [Country; 3],
+  outlets: [(Outlet, (Day, Day)?); 3],
+  first: Day,
+  last: Day,
+  seconds: u8,
+) {
+  dates = dates_between(first, last)
+  var asked = Search { words: "fog", seconds: "{Int(seconds) + 1}", countries, bookings: [], dates }
+  for (outlet, own) in outlets {
+    own_dates = own.map(((a, b)) => dates_between(a, b))
+    asked = asked.with_booking(Booking { outlet, own_dates })
+  }
+
+  sent = "{link(asked, "")}"
+  wanted = read(sent).request()
+  for address in damaged(sent) {
+    received = read(address).request() catch _ { continue }
+    expect (address, received) == (address, wanted)
+  }
+}
+
 test "words can't pass for another part of the link" {
   asked = Search { ..example, words: each("&in=NO", "#", "?in=NO", "%26in=NO", " a+b ", "\n\\ø") }
   expect read("{link(asked, asked.words)}") == asked
