@@ -29,7 +29,8 @@ Where the brief is silent, the page decides:
 - A term includes both its first day and its last. A cut at 0:14–0:46 is 32 seconds long, and stops just before 0:46.
 - Muting removes music, voices off camera and location sound. Someone who performs on camera can still be seen, and still needs permission.
 - A second with no footage logged isn't cleared. Nor is anything while the search lacks a length, a country, an outlet or valid dates.
-- A field of a link that can't be read in full is left blank, so `in=NO.XX` clears nothing. The same goes for a field or an outlet that's given twice in different ways. A field that a link leaves out is as in the opening search.
+- A field of a link that can't be read in full is left blank, so `in=NO.XX` clears nothing. The same goes for a field or an outlet that's given twice in different ways.
+- The page's own links begin with the words, `q`, and give every field. So a link that has `q` and lacks another field has been damaged, and only its words are kept. In a short link with no `q`, such as `/?in=NO`, the other fields are as in the opening search.
 - "One permission" is one piece of material, however many gaps it has. A near miss has a window of the wanted length that one or two permissions would clear with its sound.
 
 ## What's proved
@@ -39,7 +40,7 @@ These hold for any clips, agreements and search, whenever the call returns. The 
 **The search**
 
 - A search's words, seconds, countries, outlets and dates all come back from its link, finished or not. Only the order of its lists, and repeats in them, can change. That needs each outlet to have one set of dates, which is proved of every search that's read, and is kept by booking or dropping an outlet and by taking a smaller search (address.stet).
-- In any address, the seconds, countries, outlets and dates that are given are read in full or left blank (address.stet). The proof stops at damage that leaves a well-formed link. One that's cut off after `in=NO` asks for Norway, and a field whose name is damaged counts as left out. Each screen of results says what it was cleared for.
+- In any address, the seconds, countries, outlets and dates that are given are read in full or left blank (address.stet). Noticing a link that's cut off, or has lost a field, is only tested. A change that leaves a whole link, such as another digit in a date, can't be noticed, so each screen of results says what it was cleared for.
 - A search is accepted exactly when it's complete. It's then checked for each of its countries on each of its outlets, over that outlet's dates, and for nothing else (search.stet).
 
 **Clearance**

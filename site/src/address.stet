@@ -24,8 +24,8 @@ fn write_query(asked: Search, page: Str) -> List<Param> {
   ]
 }
 
-// What the address leaves out is as in the example. A field that can't be read in full is left
-// blank in the form, since going on with a part of it would clear clips for less than was asked.
+// What a short link such as /?in=NO leaves out is as in the example. A field that can't be read in
+// full is left blank, since going on with a part of it would clear clips for less than was asked.
 pub fn read(address: Str) -> Search {
   claim search.books_once(result.bookings)
 
@@ -35,13 +35,27 @@ pub fn read(address: Str) -> Search {
 fn query_of(address: Str) -> List<Param> { url.parse_query(address.cut('#').0.cut('?').1 else "") }
 
 fn read_query(query: [Param]) -> Search {
+  words = field(query, "q") else example.words
+
+  // The cut may have gone through a list, so even the fields that are left can't be trusted.
+  if has_lost_a_field(query) {
+    dates = Dates { first: none, last: none }
+    return Search { words, seconds: "", countries: [], bookings: [], dates }
+  }
+
   Search {
-    words: field(query, "q") else example.words,
+    words,
     seconds: field(query, "s") else example.seconds,
     countries: field(query, "in").map(text => read_countries(text)) else example.countries,
     bookings: field(query, "on").map(text => read_bookings(text)) else example.bookings,
     dates: field(query, "dates").map(text => read_dates(text)) else example.dates,
   }
+}
+
+// The page's own links begin with the words, and go on to give all the rest.
+fn has_lost_a_field(query: [Param]) -> Bool {
+  field(query, "q") is not none
+    and ["s", "in", "on", "dates"].any(name => field(query, name) is none)
 }
 
 // A field that's given twice, with different values, is blank.

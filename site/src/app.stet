@@ -45,6 +45,9 @@ view Screen() {
     <header class="lead" role="status">
       <h1>{problem.advice}</h1>
       <p class="purpose">"Nothing counts as cleared until the search is complete."</p>
+      if desk.is_from_link {
+        <p>"This link doesn’t hold a whole search. It may have been cut off or damaged."</p>
+      }
     </header>
   }
   if @opened is some(clip) {

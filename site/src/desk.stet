@@ -15,6 +15,9 @@ pub live page = router.query("page") else ""
 // A screen takes the focus when a link leads to it, but not while the search is being typed.
 pub live has_just_moved = router.arrival == :pushed
 
+// Whether the search is still as it came from outside the page.
+pub live is_from_link = router.arrival == :loaded
+
 fn status_of(entered: Search) -> Status {
   :complete(entered.request() catch problem { return :unfinished(problem) })
 }

@@ -162,7 +162,10 @@ fn with_day(dates: Dates, is_first: Bool, date: Date) -> Dates {
 
 test "each edit changes its own part of the search, and the rest survives" (edits: Edits) {
   set_time_limit(120s)
-  tab = open_tab("/?q=skagen&on=tv_2027-03-01_2028-02-29.streaming")
+  tab = open_tab(
+    "/?q=skagen&s=20&in=NO.SE.DK.FI.IS&on=tv_2027-03-01_2028-02-29.streaming"
+      + "&dates=2027-03-01_2028-02-29"
+  )
   var countries = Set.of(search.example.countries), dates = search.example.dates
   var booked = Map<Outlet, Dates?>()
   booked[:tv] = dates
