@@ -38,6 +38,18 @@ test "a short cut is still cleared, and a muted one isn't blamed on its sound" {
   expect tab.texts(css(".status")) == ["Blocked by Cranes at work"]
 }
 
+test "a blocked cut opens as itself, and not as a cleared part of the same clip" {
+  tab = open_tab("/?page=bergen&on=tv")
+  tab.type("Out", "22")
+  tab.click("Add to cut list")
+  tab.click("Cut list (1)")
+  tab.click("Streaming")
+  expect tab.texts(css(".status")) == ["Blocked by Herring Waltz"]
+  tab.click(css("a.source"))
+  expect tab.texts(css(".extent, .cut h2")) == ["Your cut: 0:00–0:22, 22 seconds", "Not cleared"]
+  expect tab.texts(css("[role=tab][aria-selected=true]")) == ["Herring Waltz"]
+}
+
 test "two tabs share the list, and Undo keeps what the other one added" {
   first = open_tab("/?page=bergen")
   second = open_tab("/?page=bergen")
