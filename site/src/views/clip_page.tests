@@ -72,3 +72,42 @@ test "the selection and the playhead are drawn at their seconds" {
   expect (64.0 * selection.width / whole.width).round() == 32.0
   expect (64.0 * (playhead.x - whole.x) / whole.width).round() == 50.0
 }
+
+type Handle = Int where 0 <= it <= 80
+type Detour = reload | shared_link | results | cut_list | new_words | new_length | kept | other_cut
+
+// All of this clip is cleared, so any cut of it can be kept.
+test "every way back to a cut shows that cut" (a: Handle, b: Handle, sound: Sound, detour: Detour) {
+  set_time_limit(120s)
+  var tab = open_tab("/?q=geiranger&s=20&in=NO&on=tv&dates=2027-03-01_2027-03-01&page=geiranger")
+  tab.type("In", "{min(a, b)}")
+  tab.type("Out", "{max(a, b)}")
+  if sound == :muted { tab.click("Mute the sound") }
+  match detour {
+    :reload => tab.reload()
+    :shared_link => tab = open_tab(tab.address(), browser: "colleague")
+    :results | :cut_list => {
+      tab.click(if detour == :results { "All results" } else { "Cut list (0)" })
+      tab.back()
+    }
+    :new_words => {
+      tab.type("Footage of", "whale")
+      tab.type("Footage of", "whales")
+      tab.back()
+    }
+    :new_length => {
+      tab.type("Seconds in one piece", "")
+      tab.reload()
+      tab.type("Seconds in one piece", "5")
+    }
+    :kept | :other_cut => if a != b {
+      tab.click("Add to cut list")
+      if detour == :other_cut { tab.click("Mute the sound") }
+      tab.click("Cut list (1)")
+      tab.click(css("a.source"))
+    }
+  }
+
+  expect (tab.value("In"), tab.value("Out")) == ("{min(a, b)}", "{max(a, b)}")
+  expect tab.is_checked("Mute the sound") == (sound == :muted)
+}
