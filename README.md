@@ -13,8 +13,8 @@ It's a web page with no server, written in Stet. Stet's pages are experimental, 
 
 1. **Say what you need:** words, seconds, countries, outlets and dates. An outlet can have its own dates, as for one night of television beside a year of streaming. The page opens on twenty seconds of harbor footage, for the year from 1 March 2027. The search is in the address, so you can share it.
 2. **Read the shortlist.** A clip is ready, ready if muted, a near miss or out of reach. A miss names the material that blocks it, with the countries, outlets and days that it lacks. It may offer a smaller search that works, such as "Drop Iceland".
-3. **Open a clip** to play, trim and mute it. A calendar shows how each layer's agreements fit together, and you can copy a letter that asks for what's missing.
-4. **Keep cleared cuts** in a list, which is saved in your browser. Each is judged by the present search, and not by the one that found it. The list downloads as a clearance sheet in CSV.
+3. **Open a clip** to play, trim and mute it. A trim that you make goes in the address too. A calendar shows how each layer's agreements fit together, and you can copy a letter that asks for what's missing.
+4. **Keep cleared cuts** in a list, which is saved in your browser. Each is judged by the present search, and not by the one that found it, and opens as it was kept. The list downloads as a clearance sheet in CSV.
 
 ## The rules
 

@@ -7,7 +7,7 @@ import ./rules/search { Booking, Dates, Search, example }
 
 part proofs/address
 
-// `page` is a clip's id, the name of another screen, or "" for the results.
+// `page` names a clip, a trim of one or another screen, and is "" for the results.
 pub fn link(asked: Search, page: Str) -> Href {
   Href.on_this_site("/?{url.build_query(write_query(asked, page))}")
     else panic("an escaped query can't lead off the site")

@@ -1,9 +1,9 @@
 import icons { Icon }
 import widgets/toasts
 import widgets/tooltips
-import ./archive/archive
 import ./cut_list
 import ./desk
+import ./trims
 import ./views/clip_page { ClipPage }
 import ./views/cuts_page { CutsPage }
 import ./views/results { Results }
@@ -39,7 +39,7 @@ view Page() {
 }
 
 view Screen() {
-  live opened = archive.find(desk.page)
+  live opened = trims.read_page(desk.page)
 
   if desk.status is :unfinished(problem) {
     <header class="lead" role="status">
@@ -50,8 +50,8 @@ view Screen() {
       }
     </header>
   }
-  if @opened is some(clip) {
-    <ClipPage key={clip.id} clip={clip}/>
+  if @opened is some((clip, linked)) {
+    <ClipPage key={clip.id} clip={clip} linked={linked}/>
   } else if desk.request is some(request) {
     if desk.page == "cuts" {
       <CutsPage request={request}/>

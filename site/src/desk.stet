@@ -24,8 +24,13 @@ fn status_of(entered: Search) -> Status {
 
 pub fn ask(next: Search) { router.replace(address.link(next, @page)) }
 
-// New words would change nothing on the other screens, so they lead back to the results.
-pub fn look_for(words: Str) { router.replace(address.link(Search { ..@asked, words }, "")) }
+pub fn rename_page(name: Str) { router.replace(link(name)) }
+
+// New words would change nothing on the other screens, so they lead to the results. Back returns.
+pub fn look_for(words: Str) {
+  results = address.link(Search { ..@asked, words }, "")
+  if @page == "" { router.replace(results) } else { router.step(results) }
+}
 
 // A link to another screen that keeps the search.
 pub fn link(to: Str) -> Href { address.link(@asked, to) }

@@ -1,21 +1,35 @@
 // One clip, opened to be trimmed.
 import icons { Icon }
-import widgets/range_slider { Range }
 import ../desk
-import ../rules/clips { Clip, Sound }
+import ../rules/clips { Clip }
 import ../rules/cuts
+import ../trims { Trim }
 import ./cut_panel { CutPanel }
 import ./monitor { Monitor }
 import ./permissions { Permissions }
 import ./results { Purpose }
 import ./timeline { Timeline }
 
-// The trim is kept here, so that it lasts while the search is half typed.
-pub view ClipPage(clip: Clip) {
-  live suggested = cuts.suggest(clip, desk.request)
-  var trim = Range { low: @suggested.span.from, high: @suggested.span.to }
-  var sound: Sound = @suggested.sound
-  var time = F64(@suggested.span.from)
+// `linked` is the trim in the address, which has none until the suggested one is changed.
+pub view ClipPage(clip: Clip, linked: Trim?) {
+  // It's a var so that the handles stay put when the search changes.
+  var suggested = trims.of_cut(cuts.suggest(clip, desk.request))
+  live in_address = linked else @suggested
+  var trim = @in_address
+  var time = F64(@trim.range.low)
+
+  task write_address {
+    restart on @trim
+
+    if @trim != @in_address { desk.rename_page(trims.write_page(clip, @trim)) }
+  }
+
+  // The browser's history can go straight from one cut of a clip to another.
+  task follow_address {
+    restart on @in_address
+
+    @trim = @in_address
+  }
 
   request = desk.request else return
 
@@ -27,9 +41,21 @@ pub view ClipPage(clip: Clip) {
     <Purpose request={request}/>
   </header>
   <div class="suite">
-    <Monitor clip={clip} request={request} sound={@sound} trim={@trim} time={edit @time}/>
-    <CutPanel clip={clip} request={request} trim={edit @trim} sound={edit @sound}/>
-    <Timeline clip={clip} request={request} sound={@sound} time={@time} trim={edit @trim}/>
+    <Monitor
+      clip={clip}
+      request={request}
+      sound={@trim.sound}
+      trim={@trim.range}
+      time={edit @time}
+    />
+    <CutPanel clip={clip} request={request} trim={edit @trim.range} sound={edit @trim.sound}/>
+    <Timeline
+      clip={clip}
+      request={request}
+      sound={@trim.sound}
+      time={@time}
+      trim={edit @trim.range}
+    />
   </div>
-  <Permissions clip={clip} request={request}/>
+  <Permissions clip={clip} request={request} trim={@trim}/>
 }

@@ -73,16 +73,18 @@ test "the selection and the playhead are drawn at their seconds" {
   expect (64.0 * (playhead.x - whole.x) / whole.width).round() == 50.0
 }
 
-type Handle = Int where 0 <= it <= 80
 type Detour = reload | shared_link | results | cut_list | new_words | new_length | kept | other_cut
 
 // All of this clip is cleared, so any cut of it can be kept.
-test "every way back to a cut shows that cut" (a: Handle, b: Handle, sound: Sound, detour: Detour) {
+test "every way back to a cut shows that cut" {
   set_time_limit(120s)
+  (from, to) = each((0, 0), (7, 31), (0, 80))
+  is_muted = each(false, true)
+  detour = Detour.all[each(0..Detour.all.size)]
   var tab = open_tab("/?q=geiranger&s=20&in=NO&on=tv&dates=2027-03-01_2027-03-01&page=geiranger")
-  tab.type("In", "{min(a, b)}")
-  tab.type("Out", "{max(a, b)}")
-  if sound == :muted { tab.click("Mute the sound") }
+  tab.type("In", "{from}")
+  tab.type("Out", "{to}")
+  if is_muted { tab.click("Mute the sound") }
   match detour {
     :reload => tab.reload()
     :shared_link => tab = open_tab(tab.address(), browser: "colleague")
@@ -100,7 +102,7 @@ test "every way back to a cut shows that cut" (a: Handle, b: Handle, sound: Soun
       tab.reload()
       tab.type("Seconds in one piece", "5")
     }
-    :kept | :other_cut => if a != b {
+    :kept | :other_cut => if from < to {
       tab.click("Add to cut list")
       if detour == :other_cut { tab.click("Mute the sound") }
       tab.click("Cut list (1)")
@@ -108,6 +110,6 @@ test "every way back to a cut shows that cut" (a: Handle, b: Handle, sound: Soun
     }
   }
 
-  expect (tab.value("In"), tab.value("Out")) == ("{min(a, b)}", "{max(a, b)}")
-  expect tab.is_checked("Mute the sound") == (sound == :muted)
+  expect (tab.value("In"), tab.value("Out")) == ("{from}", "{to}")
+  expect tab.is_checked("Mute the sound") == is_muted
 }

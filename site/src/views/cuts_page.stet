@@ -11,6 +11,7 @@ import ../rules/clips { Clip }
 import ../rules/cuts { Cut }
 import ../rules/verdicts
 import ../sheet
+import ../trims
 import ../wording
 import ./results { Purpose }
 
@@ -82,7 +83,7 @@ view CutTable(request: Request) {
       (clip, cut) = cut_list.entries.get(row.position) else return
       match field {
         "title" => {
-          <a class="source" href={desk.link(clip.id)}>
+          <a class="source" href={desk.link(trims.write_page(clip, trims.of_cut(cut)))}>
             <span class="thumb"><Frame clip={clip} time={F64(cut.span.from)}/></span>{clip.title}
           </a>
         }

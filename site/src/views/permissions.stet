@@ -8,14 +8,14 @@ import ../letter
 import ../rules/clearance { Request }
 import ../rules/clips { Clip, Layer }
 import ../rules/rights { Agreement }
-import ../rules/cuts
 import ../rules/verdicts
+import ../trims { Trim }
 import ../wording
 import ./ask_button { AskButton }
 import ./calendar { Calendar }
 
-pub view Permissions(clip: Clip, request: Request) {
-  var chosen = first_to_show(clip, request)
+pub view Permissions(clip: Clip, request: Request, trim: Trim) {
+  var chosen = first_to_show(clip, request, trim)
 
   <section class="permissions">
     <h2>"Permissions"</h2>
@@ -47,9 +47,10 @@ pub view Permissions(clip: Clip, request: Request) {
   </section>
 }
 
-// The title of whatever blocks the suggested cut, or else of the first layer.
-fn first_to_show(clip: Clip, request: Request) -> Text {
-  blockers = verdicts.blockers(clip, request, :kept, cuts.suggest(clip, request).span)
+// The title of whatever blocks the cut, or would with its sound, or else of the first layer.
+fn first_to_show(clip: Clip, request: Request, trim: Trim) -> Text {
+  span = trim.span() else return clip.layers.first()?.title else ""
+  blockers = [trim.sound, :kept].flat_map(sound => verdicts.blockers(clip, request, sound, span))
   (blockers + clip.layers).first()?.title else ""
 }
 

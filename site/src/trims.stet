@@ -1,0 +1,30 @@
+// How a clip's handles and sound are set, and the name that this has in a link.
+import widgets/range_slider { Range }
+import ./archive/archive
+import ./rules/clips { Clip, Sound }
+import ./rules/cuts { Cut }
+import ./rules/spans { Span }
+
+// Unlike a cut, it may hold no seconds.
+pub data Trim { range: Range, sound: Sound }
+
+pub fn of_cut(cut: Cut) -> Trim {
+  Trim { range: Range { low: cut.span.from, high: cut.span.to }, sound: cut.sound }
+}
+
+pub fn Trim.span(self) -> Span? { Span.between(@range.low, @range.high) }
+
+// Gives a name such as "14_46_muted_bergen". The clip comes last, so that a link that's cut off
+// can't open another cut.
+pub fn write_page(clip: Clip, trim: Trim) -> Text {
+  "{trim.range.low}_{trim.range.high}_{trim.sound.name}_{clip.id}"
+}
+
+// A clip's id by itself has no trim.
+pub fn read_page(page: Str) -> (Clip, Trim?)? {
+  if archive.find(page) is some(clip) { return (clip, none) }
+  [from, to, sound, id] = page.split('_').list() else return none
+  (clip, low, high) = (try archive.find(id), try from.to_int(), try to.to_int())
+  if not (0 <= low <= high <= clip.length) { return none }
+  (clip, Trim { range: Range { low, high }, sound: try Sound.from_name(sound) })
+}
