@@ -73,6 +73,18 @@ test "a saved cut that runs past its clip isn't cleared" {
   expect tab.texts(css(".status")) == ["Blocked by unlogged seconds"]
 }
 
+test "a saved cut that runs far past its clip can still be removed" {
+  tab = open_tab("/?page=cuts")
+  tab.store(
+    :local,
+    "cuts",
+    `{"cuts":[{"clip_id":"bergen","span":{"from":20,"to":9000000000000},"sound":"kept"}]}`,
+  )
+  expect tab.texts(css(".status")) == ["Blocked by Singing fishmonger"]
+  tab.click(css("tbody button"))
+  expect tab.texts(css("h1")) == ["Your cut list is empty"]
+}
+
 test "the sheet lists what's aired, the agreements that it rests on, and what's missing" {
   tab = open_tab("/?page=gothenburg&in=NO&on=tv")
   tab.click("Add to cut list")
