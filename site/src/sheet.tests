@@ -81,3 +81,16 @@ test "a drawn cut's sheet agrees with a day-by-day model" (
   expect rows[1..].map(row => (row[6], row[7], row[8] != "")) == expected
   expect rows[1..].all(row => row[4] == standing)
 }
+
+test "however far a cut runs past its clip, it lists the same material as if it stopped there" (
+  pick: u8,
+  start: u8,
+  excess: u32,
+) {
+  clip = archive.all[Int(pick) % archive.all.size]
+  from = Size(start) % clip.length
+  far = clip.length + 1 + 1_000_000 * Size(excess)
+  expect lines(clip.id, from, far, "/")
+    == lines(clip.id, from, clip.length, "/").map(line => "NOT CLEARED|{line.cut('|').1 else ""}")
+      + ["NOT CLEARED|Unlogged seconds||No permission is on record."]
+}
