@@ -90,7 +90,9 @@ test "however far a cut runs past its clip, it lists the same material as if it 
   clip = archive.all[Int(pick) % archive.all.size]
   from = Size(start) % clip.length
   far = clip.length + 1 + 1_000_000 * Size(excess)
+  material = lines(clip.id, from, clip.length, "/")
+    .filter(line => not line.contains("Unlogged seconds"))
+    .map(line => line.replace("Cleared|", "NOT CLEARED|"))
   expect lines(clip.id, from, far, "/")
-    == lines(clip.id, from, clip.length, "/").map(line => "NOT CLEARED|{line.cut('|').1 else ""}")
-      + ["NOT CLEARED|Unlogged seconds||No permission is on record."]
+    == material + ["NOT CLEARED|Unlogged seconds||No permission is on record."]
 }

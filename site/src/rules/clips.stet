@@ -22,8 +22,10 @@ pub fn Layer.is_at(self, second: Int) -> Bool { @spans.any(span => span.has(seco
 pub fn Layer.is_within(self, window: Span) -> Bool {
   claim result == any second in window.from..window.to { @is_at(second) }
 
-  for second in window.from..window.to {
-    if @is_at(second) { return true }
+  // A saved cut can be of any length, so this mustn't go through its seconds.
+  for span in @spans {
+    first_shared = max(span.from, window.from)
+    if window.has(first_shared) and @is_at(first_shared) { return true }
   }
 
   false
