@@ -24,6 +24,13 @@ test "every word has to match, whatever its case or accents" {
   expect find(archive.all, "", search.example.request()).size == 18
 }
 
+test "the brief's own words find its clips, and so does a line copied from a card" {
+  expect ids("harbor footage", :ready) == "bergen gothenburg torshavn"
+  expect ids("Bergen, Norway · 2019", :ready) == "bergen"
+  expect ids("\"old wharf\"", :ready) == "bergen"
+  expect ids("black-and-white", :if_muted) == "alesund"
+}
+
 test "two blockers are a near miss, and three are out of reach unless a window avoids one" {
   two = [licensed(:footage, 0, 30), unlicensed(:artwork, 0, 30), unlicensed(:music, 0, 30)]
   sampled = [
