@@ -31,6 +31,26 @@ test "the brief's own words find its clips, and so does a line copied from a car
   expect ids("black-and-white", :if_muted) == "alesund"
 }
 
+const marks: List<Text> =
+  "\t \u{a0} , . ; : ! ? - – · / & + ( \" ” »".split(' ').list().map(it => Text(it))
+
+test "any two of a clip's words find it, and the marks around them make no difference" (
+  pick: u8,
+  chosen: [u8; 2],
+  around: [u8; 3],
+) {
+  clip = archive.all[Int(pick) % archive.all.size]
+  shown = "{clip.title} {clip.place} {clip.year} {clip.layers.map(it => it.title).join(" ")}"
+  words = shown.split(' ').list()
+  picked = chosen.map(at => Text(words[Int(at) % words.size]))
+  mark = around.map(at => marks[Int(at) % marks.size])
+  typed = mark[0] + picked[0] + mark[1] + picked[1] + mark[2]
+  expect matches(clip, typed) and not matches(clip, "{typed}camel")
+  for other in archive.all {
+    expect matches(other, typed) == picked.all(word => matches(other, word))
+  }
+}
+
 test "two blockers are a near miss, and three are out of reach unless a window avoids one" {
   two = [licensed(:footage, 0, 30), unlicensed(:artwork, 0, 30), unlicensed(:music, 0, 30)]
   sampled = [
