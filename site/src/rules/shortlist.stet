@@ -1,5 +1,6 @@
 // Finds the clips that match some words, and sorts them by how near they are to airing.
 import text_search
+import unicode
 import ./clearance { Request }
 import ./clips { Clip }
 import ./spans { Span }
@@ -36,11 +37,12 @@ pub proof fn groups_mean_what_they_say(clip: Clip, request: Request) {
   claim (group == :near_miss) == (is_near and not muted and not with_sound)
 }
 
-// Each word has to be somewhere in the clip's description.
+// Each word has to be somewhere in the clip's description. Punctuation only separates words.
 pub fn matches(clip: Clip, words: Str) -> Bool {
   titles = clip.layers.map(layer => layer.title).join(" ")
-  description = "{clip.title} {clip.place} {clip.year} {clip.keywords} {titles}"
-  words.replace(",", " ").split(' ').all(word => text_search.contains(description, word))
+  description = "footage {clip.title} {clip.place} {clip.year} {clip.keywords} {titles}"
+  typed = unicode.split_where(words, char => not unicode.is_word_char(char))
+  typed.all(word => text_search.contains(description, word))
 }
 
 pub fn find(archive: [Clip], words: Str, request: Request) -> List<Finding> {
