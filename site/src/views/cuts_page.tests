@@ -27,6 +27,24 @@ test "kept cuts outlast a reload, and are checked again when the search changes"
   ]
 }
 
+// A test can't kill the browser, so this looks in the one area that outlasts a kill.
+test "cuts are saved where a crash can't take them, along with those kept before" {
+  tab = open_tab("/?page=bergen")
+  earlier = `{"clip_id":"skagen","span":{"from":0,"to":9},"sound":"kept"}`
+  added = `{"clip_id":"bergen","span":{"from":14,"to":46},"sound":"kept"}`
+  tab.store(:local, "cuts", `{"cuts":[` + earlier + "]}")
+  tab.reload()
+  tab.click("Add to cut list")
+  expect tab.stored(:unsent, "cuts") == `{"cuts":[` + "{earlier},{added}" + "]}"
+
+  // A cut that's removed doesn't come back from the earlier list.
+  tab.click("Cut list (2)")
+  tab.click("Remove Last light on the breakwater, 0:00–0:09")
+  tab.click("Remove Morning at the old wharf, 0:14–0:46")
+  tab.reload()
+  expect tab.texts(css("h1")) == ["Your cut list is empty"]
+}
+
 test "a short cut is still cleared, and a muted one isn't blamed on its sound" {
   tab = open_tab("/?page=gothenburg")
   tab.click("Mute the sound")
