@@ -9,7 +9,9 @@ import ./rules/cuts { Cut }
 data Saved { cuts: List<Cut> = [] }
 Saved is Json
 
-live saved = storage.slot("cuts", Saved {})
+// `:unsent` outlasts a crash. It starts from any list that an earlier version of the page saved.
+live earlier = storage.slot("cuts", Saved {})
+live saved = storage.slot("cuts", @earlier.value, area: :unsent)
 
 pub live entries: List<(Clip, Cut)> =
   @saved.value.cuts.filter_map(cut => (try archive.find(cut.clip_id), cut))
