@@ -68,6 +68,17 @@ test "a blocked cut opens as itself, and not as a cleared part of the same clip"
   expect tab.texts(css("[role=tab][aria-selected=true]")) == ["Herring Waltz"]
 }
 
+test "Undo puts a cut back in its place" {
+  tab = open_tab("/?page=bergen")
+  tab.click("Add to cut list")
+  tab.visit("/?page=alesund")
+  tab.click("Add to cut list")
+  tab.click("Cut list (2)")
+  tab.click("Remove Morning at the old wharf, 0:14–0:46")
+  tab.click("Undo")
+  expect tab.texts(css("a.source")) == ["Morning at the old wharf", "The herring fleet sails"]
+}
+
 test "two tabs share the list, and Undo keeps what the other one added" {
   first = open_tab("/?page=bergen")
   second = open_tab("/?page=bergen")
