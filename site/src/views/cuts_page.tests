@@ -79,6 +79,27 @@ test "Undo puts a cut back in its place" {
   expect tab.texts(css("a.source")) == ["Morning at the old wharf", "The herring fleet sails"]
 }
 
+test "undoing any two removals, newest first, gives back the same sheet" {
+  tab = open_tab("/?page=skagen&s=5")
+  for to in [9, 5, 7] {
+    tab.type("Out", "{to}")
+    tab.click("Add to cut list")
+  }
+
+  tab.click("Cut list (3)")
+  tab.click("Download clearance sheet")
+  for row in [each(1, 2, 3), each(1, 2)] { tab.click(css("tbody tr:nth-child({row}) button")) }
+
+  // F8 goes to the newest Undo.
+  for _ in 0..2 {
+    tab.press("F8")
+    tab.press("enter")
+  }
+
+  tab.click("Download clearance sheet")
+  expect tab.downloads()[1].text() == tab.downloads()[0].text()
+}
+
 test "two tabs share the list, and Undo keeps what the other one added" {
   first = open_tab("/?page=bergen")
   second = open_tab("/?page=bergen")
