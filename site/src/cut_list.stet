@@ -25,6 +25,10 @@ pub fn add(cut: Cut) {
 pub action remove(cut: Cut) {
   overlap if running
 
+  place = @saved.value.cuts.find(cut) else return
   @saved.change(it => it.cuts.retain(other => other != cut))
-  if await toasts.show_with_button("Cut removed", "Undo") { add(cut) }
+  if not await toasts.show_with_button("Cut removed", "Undo") { return }
+
+  // The list may have become shorter meanwhile.
+  @saved.change(it => if not it.cuts.has(cut) { it.cuts.insert(min(place, it.cuts.size), cut) })
 }
