@@ -9,6 +9,13 @@ It's a web page with no server, written in Stet. Stet's pages are experimental, 
     stet prove          # proves the claims
     stet release        # writes the site to site/dist
 
+## Open questions
+
+- **Should muting count toward a near miss?** It doesn't. For Scandinavia, the Tromsø concert is "out of reach" at three permissions, though two would clear it muted. Counting it would list more near misses, some of them silent.
+- **Should every smaller search be offered?** They're worked out from the closest window alone. For three seconds of "Midsummer by the lake" on television in Norway and the Faroe Islands until 2031, an earlier end is offered, but not dropping the Faroe Islands, which works too.
+- **What should the list show for saved cuts that it can't use?** A cut whose clip has left the archive stays saved, but is left out of the list and the sheet without a word. A list that can't be read looks empty. Neither can happen until the archive or the storage is changed from outside the page.
+- **Should an outlet remember its own dates while it's unticked?** It comes back with the search's dates.
+
 ## Using it
 
 1. **Say what you need:** words, seconds, countries, outlets and dates. An outlet can have its own dates, as for one night of television beside a year of streaming. The page opens on twenty seconds of harbor footage, for the year from 1 March 2027. The search is in the address, so you can share it.
@@ -55,7 +62,7 @@ These hold for any clips, agreements and search, whenever the call returns. The 
 
 - It has just the clips that match the words (shortlist.stet). Whether a clip matches is only tested.
 - A clip is ready exactly when it has a long enough cleared stretch, and ready if muted exactly when it has one only without its sound. The stretch that's offered is cleared throughout, and none is longer with the same sound. Such a clip opens on a cut that's cleared and long enough (verdicts.stet, cuts.stet).
-- A miss names at least one blocker, its blockers are exactly the uncleared material in its window, and no window of logged footage of that length has fewer. So a miss is near exactly when some such window has one or two. A clip is called too short only if it lacks that much logged footage in one piece (verdicts.stet, shortlist.stet).
+- A miss names at least one blocker, its blockers are exactly the uncleared material in its window, and no window of logged footage of that length has fewer with its sound. So a miss is near exactly when some such window has one or two. A clip is called too short only if it lacks that much logged footage in one piece (verdicts.stet, shortlist.stet).
 - A smaller search asks for nothing new, and gives up exactly the countries, outlets or days that it names, or else only seconds. It never offers to drop a country or an outlet that wasn't asked for, and a shorter length is at least half of the wanted one (compromises.stet). Putting its label into words is only tested.
 
 ## What's checked at run time
@@ -68,12 +75,12 @@ A smaller search is a guess, which is checked on every call by judging the clip 
 - Choosing between windows that have equally few blockers: the fewest days missing, and then the earliest. This is compared with a slow model, on generated clips.
 - That the form makes the edit that was meant, and that the browser keeps the link. Generated edits are made on the page and compared with a model. The presets and the advice for an unfinished search have examples.
 - All that's drawn or put into words: timelines, calendars, sentences, the letter and the sheet. Tests read these back, and compare them with answers worked out by hand.
-- Trimming, playing, saving cuts, using two tabs, and fitting a phone.
+- Trimming, coming back to a trim, playing, saving cuts, Undo, using two tabs, and fitting a phone. A test sees that cuts are saved where a crash can't take them, but killing the browser has only been tried by hand.
 
 Verdicts on the archive, and the sheets of generated cuts, are also compared with slow models that look up each day by itself.
 
 ## The code
 
-In site/src, rules/ has the rules, archive/ the data, pictures/ the drawn footage and views/ the screens. desk.stet holds the search, address.stet its link, and cut_list.stet the saved cuts. The longer proofs are in a proofs/ folder beside their module.
+In site/src, rules/ has the rules, archive/ the data, pictures/ the drawn footage and views/ the screens. desk.stet holds the search, address.stet its link, trims.stet a trim's part of that, and cut_list.stet the saved cuts. The longer proofs are in a proofs/ folder beside their module.
 
 The page uses Stet's look, icons, data table, MultiSelect, range slider, tabs, dialog, toasts and tooltips. It leaves out extra/panes, since the search form gains nothing from being resized, and shortcuts, since there are few commands and the keyboard reaches them all. The results are cards and not a data table, because each is mostly a picture and a timeline, and the rules fix their order.

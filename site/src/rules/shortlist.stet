@@ -22,7 +22,7 @@ pub fn Finding.group(self) -> Group {
   }
 }
 
-// No clip is called out of reach while two permissions would clear some window of it.
+// No clip is called out of reach while two permissions would clear a window of it with its sound.
 pub proof fn groups_mean_what_they_say(clip: Clip, request: Request) {
   spec group = Finding { clip, verdict: verdicts.judge(clip, request) }.group()
   spec with_sound = verdicts.has_stretch(clip, request, :kept)
