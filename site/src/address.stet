@@ -37,7 +37,7 @@ fn query_of(address: Str) -> List<Param> { url.parse_query(address.cut('#').0.cu
 fn read_query(query: [Param]) -> Search {
   words = field(query, "q") else example.words
 
-  // The cut may have gone through a list, so even the fields that are left can't be trusted.
+  // It may have been cut off inside a list, so even the fields that are left can't be trusted.
   if has_lost_a_field(query) {
     dates = Dates { first: none, last: none }
     return Search { words, seconds: "", countries: [], bookings: [], dates }
