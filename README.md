@@ -9,19 +9,12 @@ It's a web page with no server, written in Stet. Stet's pages are experimental, 
     stet prove          # proves the claims
     stet release        # writes the site to site/dist
 
-## Open questions
-
-- **Should muting count toward a near miss?** It doesn't. For Scandinavia, the Tromsø concert is "out of reach" at three permissions, though two would clear it muted. Counting it would list more near misses, some of them silent.
-- **Should every smaller search be offered?** They're worked out from the closest window alone. For three seconds of "Midsummer by the lake" on television in Norway and the Faroe Islands until 2031, an earlier end is offered, but not dropping the Faroe Islands, which works too.
-- **What should the list show for saved cuts that it can't use?** A cut whose clip has left the archive stays saved, but is left out of the list and the sheet without a word. A list that can't be read looks empty. Neither can happen until the archive or the storage is changed from outside the page.
-- **Should an outlet remember its own dates while it's unticked?** It comes back with the search's dates.
-
 ## Using it
 
 1. **Say what you need:** words, seconds, countries, outlets and dates. An outlet can have its own dates, as for one night of television beside a year of streaming. The page opens on twenty seconds of harbor footage, for the year from 1 March 2027. The search is in the address, so you can share it.
 2. **Read the shortlist.** A clip is ready, ready if muted, a near miss or out of reach. A miss names the material that blocks it, with the countries, outlets and days that it lacks. It may offer a smaller search that works, such as "Drop Iceland".
 3. **Open a clip** to play, trim and mute it. A trim that you make goes in the address too. A calendar shows how each layer's agreements fit together, and you can copy a letter that asks for what's missing.
-4. **Keep cleared cuts** in a list, which is saved in your browser. Each is judged by the present search, and not by the one that found it, and opens as it was kept. The list downloads as a clearance sheet in CSV.
+4. **Keep cleared cuts** in a list, which is saved in your browser. Each opens as it was kept. The list downloads as a clearance sheet in CSV.
 
 ## The rules
 
@@ -39,7 +32,17 @@ Where the brief is silent, the page decides:
 - A second with no footage logged isn't cleared. Nor is anything while the search lacks a length, a country, an outlet or valid dates.
 - A field of a link that can't be read in full is left blank, so `in=NO.XX` clears nothing. The same goes for a field or an outlet that's given twice in different ways.
 - The page's own links begin with the words, `q`, and give every field. So a link that has `q` and lacks another field has been damaged, and only its words are kept. In a short link with no `q`, such as `/?in=NO`, the other fields are as in the opening search.
-- "One permission" is one piece of material, however many gaps it has. A near miss has a window of the wanted length that one or two permissions would clear with its sound.
+- "One permission" is one piece of material, however many gaps it has. A near miss has a window of the wanted length that one or two permissions would clear, with its sound or muted.
+- A miss is counted muted if some window needs fewer permissions muted than any needs with sound. On a tie it keeps its sound. Between windows with equally few blockers, it takes the fewest days missing, and then the earliest.
+- A muted miss marks its muted window, lists just what blocks that, and opens there muted. Its card also says what it would need with sound.
+- Misses are ordered by fewest permissions, then with sound before muted, then by fewest days missing.
+- Saved cuts are judged by the present search, and not by the one that found them.
+- An outlet can have its own dates, and forgets them when it's unticked.
+
+## Limits
+
+- Some smaller searches that would work go unoffered, since they're worked out from the closest window with sound alone. For three seconds of "Midsummer by the lake" on television in Norway and the Faroe Islands until 2031, an earlier end is offered, but not dropping the Faroe Islands, which works too.
+- The opening search keeps its fixed dates, whatever today's date is.
 
 ## What's proved
 
@@ -67,7 +70,7 @@ These hold for any clips, agreements and search, whenever the call returns. The 
 
 ## What's checked at run time
 
-A smaller search is a guess, which is checked on every call by judging the clip again, and is offered only if that passes. Some that would work aren't found.
+A smaller search is a guess, which is checked on every call by judging the clip again, and is offered only if that passes.
 
 ## What's only tested
 
