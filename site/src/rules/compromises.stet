@@ -116,12 +116,13 @@ fn is_ready(clip: Clip, asked: Search) -> Bool {
 
 spec fn Compromise.drops_nothing(self) -> Bool { self is :drop_countries([]) | :drop_outlets([]) }
 
-// Each guess steps around all the gaps of the closest miss. Some leave nothing to ask for.
+// Each guess steps around all the gaps of the closest miss with sound. Some leave nothing to ask
+// for.
 fn guesses(clip: Clip, request: Request) -> List<Compromise> {
   proved require not verdicts.has_stretch(clip, request, :kept)
   claim every guess in result { guess.drops_nothing() or guess.is_part_of(request) }
 
-  blockers = verdicts.closest_miss(clip, request)?.blockers else []
+  blockers = verdicts.closest_miss(clip, request, :kept)?.blockers else []
   gaps = blockers.flat_map(layer => rights.missing(layer.agreements, request.showings))
   prove every gap in gaps {
     any it in request.showings { it.country == gap.country and it.outlet == gap.outlet }

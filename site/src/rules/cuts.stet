@@ -17,9 +17,14 @@ pub fn suggest(clip: Clip, request: read Request?) -> Cut {
       and (result.sound == :kept) == verdicts.has_stretch(clip, wanted, :kept)
   }
 
+  // A miss opens on the very cut that its blockers were counted for.
+  claim if request is some(wanted) and verdicts.judge(clip, wanted) is :blocked(miss) {
+    result.span == miss.window and result.sound == miss.sound
+  }
+
   verdict = request.map(it => verdicts.judge(clip, it)) else Verdict.too_short
   span = verdict.span() else Span { from: 0, to: clip.length }
-  Cut { clip_id: clip.id, span, sound: if verdict is :if_muted(_) { :muted } else { :kept } }
+  Cut { clip_id: clip.id, span, sound: verdict.sound() }
 }
 
 // All that the audience would see or hear in it.

@@ -22,14 +22,15 @@ pub fn Finding.group(self) -> Group {
   }
 }
 
-// No clip is called out of reach while two permissions would clear a window of it with its sound.
+// No clip is called out of reach while two permissions would clear a window of it, muted or not.
 pub proof fn groups_mean_what_they_say(clip: Clip, request: Request) {
   spec group = Finding { clip, verdict: verdicts.judge(clip, request) }.group()
   spec with_sound = verdicts.has_stretch(clip, request, :kept)
   spec muted = verdicts.has_stretch(clip, request, :muted)
   spec is_near = any window: Span {
     verdicts.is_window(clip, request, window)
-      and verdicts.blocker_count(clip, request, :kept, window) <= 2
+      and (verdicts.blocker_count(clip, request, :kept, window) <= 2
+        or verdicts.blocker_count(clip, request, :muted, window) <= 2)
   }
 
   claim (group == :ready) == with_sound
@@ -56,13 +57,16 @@ pub fn find(archive: [Clip], words: Str, request: Request) -> List<Finding> {
     .sorted_by(finding => rank(finding.verdict, request))
 }
 
-// Longer stretches come first, and then the misses that have the least left to clear.
-fn rank(verdict: Verdict, request: Request) -> (Int, Int, Int) {
+// Longer stretches come first. Misses go by fewest permissions, then with sound before muted, and
+// then by fewest days missing.
+fn rank(verdict: Verdict, request: Request) -> (Int, Int, Bool, Int) {
   match verdict {
-    :ready(span) => (0, -span.length(), 0)
-    :if_muted(span) => (1, -span.length(), 0)
-    :blocked(miss) =>
-      (2, miss.blockers.size, miss.blockers.sum(it => verdicts.days_short(it, request)))
-    :too_short => (3, 0, 0)
+    :ready(span) => (0, -span.length(), false, 0)
+    :if_muted(span) => (1, -span.length(), false, 0)
+    :blocked(miss) => {
+      days_missing = miss.blockers.sum(it => verdicts.days_short(it, request))
+      (2, miss.blockers.size, miss.sound == :muted, days_missing)
+    }
+    :too_short => (3, 0, false, 0)
   }
 }

@@ -51,15 +51,29 @@ test "any two of a clip's words find it, and the marks around them make no diffe
   }
 }
 
-test "two blockers are a near miss, and three are out of reach unless a window avoids one" {
-  two = [licensed(:footage, 0, 30), unlicensed(:artwork, 0, 30), unlicensed(:music, 0, 30)]
+test "two blockers are a near miss, and three are out of reach unless a window or muting avoids one" {
+  two = [unlicensed(:footage, 0, 30), unlicensed(:artwork, 0, 30)]
   sampled = [
     samples.clip(30, two),
-    samples.clip(30, two + [unlicensed(:voice, 0, 10)]),
+    samples.clip(30, two + [unlicensed(:performance, 0, 10)]),
+    samples.clip(30, two + [unlicensed(:performance, 0, 11)]),
     samples.clip(30, two + [unlicensed(:voice, 0, 11)]),
   ]
   groups = sampled.map(it => find([it], "", samples.request(20))[0].group())
-  expect groups == [:near_miss, :near_miss, :far_off]
+  expect groups == [:near_miss, :near_miss, :far_off, :near_miss]
+}
+
+test "misses go by permissions, then with sound before muted, and then by days missing" {
+  (bare, music) = (unlicensed(:footage, 0, 20), unlicensed(:music, 0, 20))
+  nearly = Layer { ..bare, agreements: [samples.agreement([:norway], [:tv], 0, 19)] }
+  ordered: List<Clip> = [
+    samples.clip(20, [nearly]),
+    samples.clip(20, [bare]),
+    samples.clip(20, [nearly, music, unlicensed(:voice, 0, 20)]),
+    samples.clip(20, [bare, music]),
+    samples.clip(20, [nearly, Layer { ..nearly, title: "Mural", kind: :artwork }]),
+  ]
+  expect find(ordered.reversed(), "", samples.request(20)).map(it => it.clip) == ordered
 }
 
 // The slow model looks up each country, outlet and calendar day by itself.

@@ -6,8 +6,8 @@ import ./spans { Span }
 
 part proofs/verdicts
 
-// A window of the wanted length, and the material in it that lacks permission.
-pub data Miss { window: Span, blockers: List<Layer> }
+// A window of the wanted length, and the material that stops it from airing with that sound.
+pub data Miss { window: Span, sound: Sound, blockers: List<Layer> }
 
 pub type Verdict =
   | ready(Span)
@@ -22,6 +22,15 @@ pub fn Verdict.span(self) -> Span? {
     :ready(span) | :if_muted(span) => span
     :blocked(miss) => miss.window
     :too_short => none
+  }
+}
+
+// Whether that part would air with its sound or muted.
+pub fn Verdict.sound(self) -> Sound {
+  match self {
+    :ready(_) | :too_short => :kept
+    :if_muted(_) => :muted
+    :blocked(miss) => miss.sound
   }
 }
 
@@ -67,7 +76,19 @@ pub fn judge(clip: Clip, request: Request) -> Verdict {
     is_explained(clip, request, miss) and not miss.blockers.is_empty()
   }
 
-  claim if result is :blocked(miss) { has_fewest_blockers(clip, request, miss) }
+  claim if result is :blocked(miss) {
+    has_fewest_blockers(clip, request, :kept, miss)
+      and has_fewest_blockers(clip, request, :muted, miss)
+  }
+
+  // A miss gives up its sound only to save a permission.
+  claim if result is :blocked(miss) and miss.sound == :muted {
+    every other: Span {
+      if is_window(clip, request, other) {
+        miss.blockers.size < blocker_count(clip, request, :kept, other)
+      }
+    }
+  }
 
   if clearance.longest_stretch(clip, request, :kept) is some(span)
       and span.length() >= request.seconds {
@@ -79,7 +100,9 @@ pub fn judge(clip: Clip, request: Request) -> Verdict {
     return :if_muted(span)
   }
 
-  :blocked(closest_miss(clip, request) else return :too_short)
+  with_sound = closest_miss(clip, request, :kept) else return :too_short
+  muted = closest_miss(clip, request, :muted) else return :too_short
+  :blocked(if muted.blockers.size < with_sound.blockers.size { muted } else { with_sound })
 }
 
 spec fn blocks(layer: Layer, request: Request, sound: Sound, window: Span) -> Bool {
@@ -108,32 +131,32 @@ pub fn blockers(clip: Clip, request: Request, sound: Sound, window: Span) -> Lis
 
 spec fn is_explained(clip: Clip, request: Request, miss: Miss) -> Bool {
   is_window(clip, request, miss.window)
-    and miss.blockers == blockers(clip, request, :kept, miss.window)
+    and miss.blockers == blockers(clip, request, miss.sound, miss.window)
 }
 
-spec fn has_fewest_blockers(clip: Clip, request: Request, miss: Miss) -> Bool {
+spec fn has_fewest_blockers(clip: Clip, request: Request, sound: Sound, miss: Miss) -> Bool {
   every other: Span {
     if is_window(clip, request, other) {
-      miss.blockers.size <= blocker_count(clip, request, :kept, other)
+      miss.blockers.size <= blocker_count(clip, request, sound, other)
     }
   }
 }
 
-// The window that needs the fewest permissions to air with its sound. Of those, it's the one with
+// The window that needs the fewest permissions to air with this sound. Of those, it's the one with
 // the fewest days missing, and then the earliest.
-pub fn closest_miss(clip: Clip, request: Request) -> Miss? {
-  claim if result is some(miss) { is_explained(clip, request, miss) }
-  claim if result is some(miss) { has_fewest_blockers(clip, request, miss) }
+pub fn closest_miss(clip: Clip, request: Request, sound: Sound) -> Miss? {
+  claim if result is some(miss) { miss.sound == sound and is_explained(clip, request, miss) }
+  claim if result is some(miss) { has_fewest_blockers(clip, request, sound, miss) }
   claim if result is none { not has_window(clip, request) }
 
-  shortfalls = clearance.uncleared_layers(clip, request, :kept)
+  shortfalls = clearance.uncleared_layers(clip, request, sound)
     .map(layer => (layer, days_short(layer, request)))
   prove every candidate: Span {
     shortfalls.filter(((layer, _)) => layer.is_within(candidate)).size
-      == blocker_count(clip, request, :kept, candidate)
+      == blocker_count(clip, request, sound, candidate)
   } by {
-    uncleared_layers_are_counted(clip, request, :kept, candidate)
-    pairs_are_counted(shortfalls, clearance.uncleared_layers(clip, request, :kept), candidate)
+    uncleared_layers_are_counted(clip, request, sound, candidate)
+    pairs_are_counted(shortfalls, clearance.uncleared_layers(clip, request, sound), candidate)
   }
 
   window = try logged_windows(clip, request).min_by(candidate => {
@@ -141,7 +164,7 @@ pub fn closest_miss(clip: Clip, request: Request) -> Miss? {
     (inside.size, inside.sum(((_, days)) => days))
   })
 
-  Miss { window, blockers: blockers(clip, request, :kept, window) }
+  Miss { window, sound, blockers: blockers(clip, request, sound, window) }
 }
 
 fn logged_windows(clip: Clip, request: Request) -> List<Span> {

@@ -10,14 +10,15 @@ test "a stretch of exactly the wanted length is enough" {
 test "cleared seconds on both sides of a blocker don't add up" {
   mural = unlicensed(:artwork, 15, 16)
   sample = clip(31, [licensed(:footage, 0, 31), mural])
-  expect judge(sample, request(20)) == :blocked(Miss { window: span(0, 20), blockers: [mural] })
+  expect judge(sample, request(20))
+    == :blocked(Miss { window: span(0, 20), sound: :kept, blockers: [mural] })
 }
 
 test "a miss is the window with the fewest blockers, and names only those" {
   last = unlicensed(:performance, 25, 35)
   layers = [licensed(:footage, 0, 40), unlicensed(:artwork, 0, 12), unlicensed(:music, 5, 14), last]
-  expect closest_miss(clip(40, layers), request(20))
-    == Miss { window: span(14, 34), blockers: [last] }
+  expect closest_miss(clip(40, layers), request(20), :kept)
+    == Miss { window: span(14, 34), sound: :kept, blockers: [last] }
 }
 
 test "between two single blockers, the one that lacks fewer days is named" {
@@ -27,7 +28,8 @@ test "between two single blockers, the one that lacks fewer days is named" {
   }
 
   sample = clip(40, [unlicensed(:footage, 0, 20), nearly])
-  expect closest_miss(sample, request(20)) == Miss { window: span(20, 40), blockers: [nearly] }
+  expect closest_miss(sample, request(20), :kept)
+    == Miss { window: span(20, 40), sound: :kept, blockers: [nearly] }
   expect days_short(nearly, request(20)) == 1
 }
 
@@ -39,13 +41,53 @@ test "one blocker that lacks every day beats two that each lack one" {
     Layer { ..unlicensed(:artwork, 0, 20), agreements: nearly },
     lone,
   ]
-  expect closest_miss(clip(40, layers), request(20))
-    == Miss { window: span(20, 40), blockers: [lone] }
+  expect closest_miss(clip(40, layers), request(20), :kept)
+    == Miss { window: span(20, 40), sound: :kept, blockers: [lone] }
 }
 
 test "a window never takes in seconds that nobody logged" {
   sample = clip(40, [licensed(:footage, 0, 19), licensed(:footage, 21, 40)])
   expect judge(sample, request(20)) == :too_short
+}
+
+test "a miss is muted if that saves a permission, and not if it only saves days" {
+  nearly = Layer { ..unlicensed(:footage, 0, 20), agreements: [agreement([:norway], [:tv], 0, 19)] }
+  lone = unlicensed(:footage, 20, 40)
+  expect judge(clip(40, [nearly, lone, unlicensed(:music, 0, 20)]), request(20))
+    == :blocked(Miss { window: span(20, 40), sound: :kept, blockers: [lone] })
+  expect judge(clip(40, [nearly, lone, unlicensed(:music, 0, 21)]), request(20))
+    == :blocked(Miss { window: span(0, 20), sound: :muted, blockers: [nearly] })
+}
+
+// The slow model goes through each window second by second. For the best one, it gives the number
+// of blockers, the days that they lack, its first second and their titles.
+fn model_miss(sample: Clip, wanted: Request, sound: Sound) -> (Int, Int, Int, List<Text>)? {
+  var costs = List<(Int, Int, Int, List<Text>)>()
+  for from in 0..=sample.length - wanted.seconds {
+    var days_missing = Map<Text, Int>(), logged = Set<Int>()
+    for second in from..from + wanted.seconds {
+      for layer in sample.layers {
+        if not layer.spans.any(it => it.from <= second < it.to) { continue }
+        if sound == :muted and layer.kind is :music | :voice | :ambience { continue }
+        if layer.kind == :footage { logged.add(second) }
+        lacking = samples.references_by_day(layer, wanted).count(it => it.is_empty())
+        if lacking > 0 { days_missing[layer.title] = lacking }
+      }
+    }
+
+    if logged.size == wanted.seconds {
+      costs.push(
+        (days_missing.size, days_missing.values().sum(), from, days_missing.keys().sorted())
+      )
+    }
+  }
+
+  costs.min()
+}
+
+fn summary(miss: Miss, wanted: Request) -> (Int, Int, Int, List<Text>) {
+  titles = miss.blockers.map(it => it.title).sorted()
+  (titles.size, miss.blockers.sum(it => days_short(it, wanted)), miss.window.from, titles)
 }
 
 type Wanted = Size where 1 <= it <= 12
@@ -55,29 +97,22 @@ test "a miss has the fewest blockers, then the fewest days missing, and then com
   seconds: Wanted,
 ) {
   (sample, wanted) = (samples.drawn_clip(layers), samples.wide_request(seconds))
-  var costs = List<(Int, Int, Int)>()
-  for from in 0..=sample.length - seconds {
-    var days_missing = Map<Text, Int>(), logged = Set<Int>()
-    for second in from..from + seconds {
-      for layer in sample.layers {
-        if not layer.spans.any(it => it.from <= second < it.to) { continue }
-        if layer.kind == :footage { logged.add(second) }
-        lacking = samples.references_by_day(layer, wanted).count(it => it.is_empty())
-        if lacking > 0 { days_missing[layer.title] = lacking }
-      }
-    }
-
-    if logged.size == seconds {
-      costs.push((days_missing.size, days_missing.values().sum(), from))
-    }
+  for sound in Sound.all {
+    expect closest_miss(sample, wanted, sound).map(miss => summary(miss, wanted))
+      == model_miss(sample, wanted, sound)
   }
+}
 
-  cost = closest_miss(sample, wanted).map(
-    miss => (
-      Int(miss.blockers.size),
-      miss.blockers.sum(it => days_short(it, wanted)),
-      Int(miss.window.from),
-    )
-  )
-  expect cost == costs.min()
+test "a drawn clip's miss is muted just when the model finds fewer blockers that way" (
+  layers: samples.DrawnLayers,
+) {
+  sample = samples.drawn_clip(layers)
+  for seconds in 1..=12 {
+    wanted = samples.wide_request(seconds)
+    :blocked(miss) = judge(sample, wanted) else continue
+    with_sound = model_miss(sample, wanted, :kept) else panic("no window")
+    muted = model_miss(sample, wanted, :muted) else panic("no window")
+    expect (miss.sound, summary(miss, wanted))
+      == if muted.0 < with_sound.0 { (Sound.muted, muted) } else { (Sound.kept, with_sound) }
+  }
 }

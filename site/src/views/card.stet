@@ -51,8 +51,15 @@ view Outcome(clip: Clip, verdict: Verdict, request: Request) {
         " at {wording.span(span)}, against {@with_sound} s with sound."
       }
       :blocked(miss) => {
-        <strong>"{miss.blockers.size.with_noun("permission", "permissions")} away"</strong>
+        <strong>
+          "{miss.blockers.size.with_noun("permission", "permissions")} away"
+          if miss.sound == :muted { " if muted" }
+        </strong>
         " at {wording.span(miss.window)}. "
+        if miss.sound == :muted and verdicts.closest_miss(clip, request, :kept) is some(unmuted) {
+          "With sound it’s {unmuted.blockers.size} away at {wording.span(unmuted.window)}: "
+          "{wording.series(unmuted.blockers.map(layer => layer.title))}. "
+        }
         if @with_sound == 0 {
           "No second is cleared yet."
         } else {

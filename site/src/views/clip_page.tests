@@ -57,8 +57,16 @@ test "each track shows where its material is, and whether it's cleared" {
     == ["Cleared 0:00–0:44", "Cleared 0:00–0:44", "Not cleared 0:00–0:18", "Not cleared 0:26–0:44"]
 }
 
+test "a muted miss opens muted, and isn't cleared" {
+  tab = open_tab("/?page=aarhus")
+  expect tab.texts(css(".extent, .cut h2, .cut b"))
+    == ["Your cut: 0:00–0:20, 20 seconds", "Not cleared", "Sun Fish mural"]
+  expect tab.is_checked("Mute the sound") and tab.is_disabled("Add to cut list")
+}
+
 test "a cut with several blockers names them all" {
   tab = open_tab("/?page=aarhus")
+  tab.click("Mute the sound")
   expect tab.texts(css(".cut b")) == ["Sun Fish mural and Concrete Summer"]
 }
 

@@ -36,8 +36,6 @@ test "each near miss names the permission that blocks it" {
     "Street fiddler (performance on camera). No permission is on record.",
     "Sun Fish mural (artwork in shot). Not cleared for streaming in all 5 countries "
       + "from 1 Mar 2027 to 31 May 2027.",
-    "Concrete Summer (music). Not cleared for streaming in all 5 countries "
-      + "from 1 Mar 2027 to 29 Feb 2028.",
   ]
 }
 
@@ -68,8 +66,11 @@ test "each miss says how far off it is" {
     "1 permission away at 0:00–0:20. The longest cleared stretch is 14 s.",
     "1 permission away at 0:00–0:20. The longest cleared stretch is 11 s.",
     "1 permission away at 0:00–0:20. The longest cleared stretch is 12 s.",
-    "2 permissions away at 0:00–0:20. The longest cleared stretch is 6 s. Muting makes it 13 s.",
-    "4 permissions away at 0:00–0:20. No second is cleared yet.",
+    "1 permission away if muted at 0:00–0:20. With sound it’s 2 away at 0:00–0:20: Sun Fish mural "
+      + "and Concrete Summer. The longest cleared stretch is 6 s. Muting makes it 13 s.",
+    "3 permissions away if muted at 0:00–0:20. With sound it’s 4 away at 0:00–0:20: "
+      + "Festival’s own feed, Stage backdrop, The band Blåtime and No Sun Till January. "
+      + "No second is cleared yet.",
     "Too short. It doesn’t have 20 s of logged footage in one piece.",
   ]
 }
@@ -79,4 +80,52 @@ test "a group's link scrolls to it, and keeps the search" {
   tab.click(css(".jumps .group-near_miss"))
   expect tab.bounding_box(css("#group-near_miss")).y.abs() < 100.0
   expect tab.value("Seconds in one piece") == "19"
+}
+
+test "a clip that two permissions would clear muted is a near miss" {
+  tab = open_tab("/?in=NO.SE.DK")
+  near = tab.texts(css(".group-near_miss h3"))
+  expect near.size == 5 and near[4] == "Polar night concert on the quay"
+  expect tab.texts(css("#clip-tromso .outcome"))[0]
+    .starts_with("2 permissions away if muted at 0:00–0:20.")
+  expect tab.texts(css("#clip-tromso .blockers b")) == ["Stage backdrop", "The band Blåtime"]
+  expect tab.texts(css(".group-far_off h3")) == ["Last light on the breakwater"]
+}
+
+const until_2040 = "/?in=NO&on=tv&dates=2027-03-01_2040-12-31"
+
+test "misses with sound come before muted ones that need as many permissions" {
+  tab = open_tab(until_2040)
+  expect tab.texts(css(".group-near_miss .about header p")).map(it => Text(it.cut(',').0))
+    == ["Reykjavík", "Copenhagen", "Ålesund", "Aarhus", "Gothenburg", "Stockholm", "Oslo"]
+  for i, count in tab.texts(css(".group-near_miss .outcome strong")) {
+    expect count == if i < 2 { "1 permission away" } else { "1 permission away if muted" }
+  }
+
+  expect tab.texts(css("#clip-alesund .blockers b")) == ["Weekly newsreel no. 6"]
+}
+
+test "a muted miss marks its muted window and opens there, though its sound would need another" {
+  tab = open_tab(until_2040)
+  expect tab.texts(css("#clip-gothenburg .outcome")) == [
+    "1 permission away if muted at 0:00–0:20. With sound it’s 2 away at 0:12–0:32: Cranes at work "
+      + "and Steel Lullaby. No second is cleared yet.",
+  ]
+  whole = tab.bounding_box(css("#clip-gothenburg .strip"))
+  bracket = tab.bounding_box(css("#clip-gothenburg .bracket"))
+  expect (48.0 * (bracket.x - whole.x) / whole.width).round() == 0.0
+  expect (48.0 * bracket.width / whole.width).round() == 20.0
+  tab.click("Night shift at the container port")
+  expect tab.texts(css(".extent, .cut b")) == ["Your cut: 0:00–0:20, 20 seconds", "Cranes at work"]
+  expect tab.is_checked("Mute the sound")
+}
+
+test "a miss that muting brings no nearer keeps its sound" {
+  tab = open_tab("/?s=50")
+  expect tab.texts(css("#clip-bergen .outcome")) == [
+    "1 permission away at 0:14–1:04. The longest cleared stretch is 32 s. Muting makes it 46 s.",
+  ]
+  tab.click("Morning at the old wharf")
+  expect tab.texts(css(".extent")) == ["Your cut: 0:14–1:04, 50 seconds"]
+  expect not tab.is_checked("Mute the sound")
 }
