@@ -66,6 +66,7 @@ These hold for any clips, agreements and search, whenever the call returns. The 
 - It has just the clips that match the words (shortlist.stet). Whether a clip matches is only tested.
 - A clip is ready exactly when it has a long enough cleared stretch, and ready if muted exactly when it has one only without its sound. The stretch that's offered is cleared throughout, and none is longer with the same sound. Such a clip opens on a cut that's cleared and long enough (verdicts.stet, cuts.stet).
 - A miss names at least one blocker, and its blockers are exactly the uncleared material that its window would air, muted or not as the miss is counted. No window of logged footage of that length has fewer, with its sound or muted. So a miss is near exactly when some such window has one or two. A clip is called too short only if it lacks that much logged footage in one piece (verdicts.stet, shortlist.stet).
+- A clip is never out of reach if all but two pieces of material are permitted in some long enough cut of logged footage, with its sound or muted. A muted miss blames only what's seen (harms.stet).
 - A miss is counted muted only if every window needs more permissions with sound. It opens on its window, muted just when it's counted so (verdicts.stet, cuts.stet).
 - A smaller search asks for nothing new, and gives up exactly the countries, outlets or days that it names, or else only seconds. It never offers to drop a country or an outlet that wasn't asked for, and a shorter length is at least half of the wanted one (compromises.stet). Putting its label into words is only tested.
 

@@ -2,6 +2,7 @@
 import ./clearance { Request }
 import ./clips { Clip, Layer, Sound }
 import ./rights { Showing }
+import ./shortlist { Finding }
 import ./spans { Span }
 import ./verdicts
 
@@ -81,9 +82,47 @@ pub proof fn asking_for_more_never_clears_more(
   }
 }
 
+// A producer doesn't pass over a clip when all but two pieces of a long enough cut are permitted.
+pub proof fn two_letters_are_never_out_of_reach(
+  clip: Clip,
+  request: Request,
+  sound: Sound,
+  span: Span,
+  one: Int,
+  other: Int,
+) {
+  require span.length() >= request.seconds and clip.has_footage_throughout(span)
+  require every i, layer in clip.layers {
+    if i != one and i != other and layer.is_aired(sound) and layer.is_within(span) {
+      rights.is_always_permitted(layer.agreements, request.showings)
+    }
+  }
+
+  claim Finding { clip, verdict: verdicts.judge(clip, request) }.group() != :far_off
+
+  window = Span { from: span.from, to: span.from + request.seconds }
+  prove verdicts.is_window(clip, request, window)
+  at_most_two(clip.layers, layer => verdicts.blocks(layer, request, sound, window), one, other)
+  shortlist.groups_mean_what_they_say(clip, request)
+}
+
+// Nor is she sent to ask for a sound that won't be heard.
+pub proof fn a_muted_miss_blames_no_sound(clip: Clip, request: Request) {
+  claim if verdicts.judge(clip, request) is :blocked(miss) and miss.sound == :muted {
+    every layer in miss.blockers { layer.kind is :footage | :artwork | :performance }
+  }
+}
+
 proof fn offered_only_if_permitted(clip: Clip, request: Request, layer: Layer) {
   require clip.layers.has(layer)
   claim if is_offered(clip, request, layer) {
     rights.is_always_permitted(layer.agreements, request.showings)
   }
+}
+
+proof fn at_most_two(layers: [Layer], passes: fn(Layer) -> Bool, one: Int, other: Int) {
+  require every i, layer in layers { i == one or i == other or not passes(layer) }
+  claim layers.count(passes) <= Int(0 <= one < layers.size) + Int(0 <= other < layers.size)
+
+  if layers.size > 0 { at_most_two(layers[..layers.size - 1], passes, one, other) }
 }

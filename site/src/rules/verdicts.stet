@@ -105,7 +105,7 @@ pub fn judge(clip: Clip, request: Request) -> Verdict {
   :blocked(if muted.blockers.size < with_sound.blockers.size { muted } else { with_sound })
 }
 
-spec fn blocks(layer: Layer, request: Request, sound: Sound, window: Span) -> Bool {
+pub spec fn blocks(layer: Layer, request: Request, sound: Sound, window: Span) -> Bool {
   (any second in window.from..window.to { clearance.reaches_audience(layer, sound, second) })
     and not rights.is_always_permitted(layer.agreements, request.showings)
 }
