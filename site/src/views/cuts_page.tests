@@ -152,3 +152,35 @@ test "the sheet lists what's aired, the agreements that it rests on, and what's 
     "00:00:12|00:00:40|muted|Cleared|Cranes at work|GB-201|",
   ]
 }
+
+const narvik_cut = `{"clip_id":"narvik","span":{"from":5,"to":25},"sound":"muted"}`
+const bergen_cut = `{"clip_id":"bergen","span":{"from":14,"to":46},"sound":"kept"}`
+
+fn saved_list(cuts: [Text]) -> Text { `{"cuts":[` + cuts.join(",") + "]}" }
+
+test "a cut whose clip has left the archive is listed, counted and on the sheet, as not cleared" {
+  tab = open_tab("/")
+  tab.store(:unsent, "cuts", saved_list([narvik_cut, bergen_cut]))
+  tab.click("Cut list (2)")
+  expect tab.texts(css("h1")) == ["1 of 2 cuts cleared, running 32 seconds"]
+  cells = tab.texts(css("tbody td, tbody th"))
+  expect cells.chunks(6).map(row => row[..5].join("|")) == [
+    "narvik|0:05–0:25|20|Muted|No longer in the archive",
+    "Morning at the old wharf|0:14–0:46|32|On|Cleared",
+  ]
+  expect tab.texts(css("tbody a")) == ["Morning at the old wharf"]
+
+  tab.click("Download clearance sheet")
+  rows = csv.rows(tab.downloads()[0].text(), ',')
+  expect rows[1..].map(row => (row[..5] + row[6..]).join("|")) == [
+    "narvik|00:00:05|00:00:25|muted|NOT CLEARED|||This clip is no longer in the archive.",
+    "Morning at the old wharf|00:00:14|00:00:46|kept|Cleared|Wharf from the water|OWN-1|",
+    "Morning at the old wharf|00:00:14|00:00:46|kept|Cleared|Gulls and engines|OWN-1|",
+  ]
+  expect rows[1][5] == rows[2][5]
+
+  tab.click("Remove narvik, 0:05–0:25")
+  expect tab.texts(css("h1")) == ["1 of 1 cut cleared, running 32 seconds"]
+  tab.click("Undo")
+  expect tab.texts(css("tbody td, tbody th")) == cells
+}
