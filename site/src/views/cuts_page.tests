@@ -1,4 +1,5 @@
 import csv
+import json
 import test_tabs { css, open_tab }
 
 with test_tabs
@@ -183,4 +184,59 @@ test "a cut whose clip has left the archive is listed, counted and on the sheet,
   expect tab.texts(css("h1")) == ["1 of 1 cut cleared, running 32 seconds"]
   tab.click("Undo")
   expect tab.texts(css("tbody td, tbody th")) == cells
+}
+
+// What may have become of a saved cut that starts at `from` and lasts up to 30 seconds.
+table Fate     | clip_id: Str      | from: Int | title: Str                     | clearance: Str {
+  cleared      | "bergen"          | 14        | "Morning at the old wharf"     | "Cleared"
+  blocked      | "reykjavik"       | 11        | "Trawlers run from the storm"  | "Blocked by Long lens on the swell"
+  past_the_end | "skagen"          | 20        | "Last light on the breakwater" | "Blocked by unlogged seconds"
+  withdrawn    | "narvik"          | 14        | "narvik"                       | "No longer in the archive"
+  renamed      | "Bergen, \"old\"" | 14        | "Bergen, \"old\""              | "No longer in the archive"
+}
+
+// Thirty cuts take two pages of the table.
+test "whatever has become of the saved cuts, the list and the sheet have each one, in order" {
+  set_time_limit(120s)
+  pair = [Fate.all[each(0..Fate.all.size)], Fate.all[each(0..Fate.all.size)]]
+  kept = List.filled_by(30, i => (pair[i % 2], i + 1))
+  tab = open_tab("/?page=cuts")
+  tab.store(
+    :unsent,
+    "cuts",
+    saved_list(
+      kept.map(
+        ((fate, seconds)) => json.fill(
+          `{"clip_id":?,"span":{"from":?,"to":?},"sound":"kept"}`,
+          Text(fate.clip_id),
+          fate.from,
+          fate.from + seconds,
+        )
+      )
+    ),
+  )
+
+  cleared = kept.filter(((fate, _)) => fate == :cleared).map(((_, seconds)) => Int(seconds))
+  expect tab.is_visible("Cut list (30)")
+  expect tab.texts(css("h1"))
+    == ["{cleared.size} of 30 cuts cleared, running {cleared.sum()} seconds"]
+
+  first_page = tab.texts(css("tbody td, tbody th"))
+  tab.click("Next page")
+  cells = first_page + tab.texts(css("tbody td, tbody th"))
+  expect cells.chunks(6).map(row => "{row[0]}|{row[2]}|{row[4]}")
+    == kept.map(((fate, seconds)) => "{fate.title}|{seconds}|{fate.clearance}")
+
+  // A cut has a row for each piece of its material.
+  tab.click("Download clearance sheet")
+  var on_sheet = List<Text>()
+  for row in csv.rows(tab.downloads()[0].text(), ',')[1..] {
+    cut = "{row[0]}|{row[2]}|{row[4]}"
+    if on_sheet.last() != cut { on_sheet.push(cut) }
+  }
+
+  expect on_sheet == kept.map(((fate, seconds)) => {
+    standing = if fate == :cleared { "Cleared" } else { "NOT CLEARED" }
+    "{fate.title}|00:00:{fate.from + seconds}|{standing}"
+  })
 }
