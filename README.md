@@ -37,6 +37,7 @@ Where the brief is silent, the page decides:
 - A muted miss marks its muted window, lists just what blocks that, and opens there muted. Its card also says what it would need with sound.
 - Misses are ordered by fewest permissions, then with sound before muted, then by fewest days missing.
 - Saved cuts are judged by the present search, and not by the one that found them.
+- A saved cut whose clip has left the archive keeps its place, under the name that it was saved with and with no link. It counts as a cut that isn't cleared, has one NOT CLEARED row on the sheet, and can be removed like any other.
 - An outlet can have its own dates, and forgets them when it's unticked.
 
 ## Limits
@@ -57,7 +58,7 @@ These hold for any clips, agreements and search, whenever the call returns. The 
 **Clearance**
 
 - The permissions found missing are exactly the requested countries, outlets and days that no agreement covers (days.stet, rights.stet).
-- A second is found cleared, with sound or muted, exactly when the rules say so. So is a cut (clearance.stet, cuts.stet).
+- A second is found cleared, with sound or muted, exactly when the rules say so. So is a cut, and one that has no clip is never cleared (clearance.stet, cuts.stet). Looking up a saved cut's clip is only tested.
 - An offered stretch never airs material that has no paperwork, that lapses on a wanted day, or that has no agreement for a wanted country and outlet. Asking for more countries, outlets or days never clears a cut that was blocked (harms.stet).
 - The material that's found for the sheet is exactly what a cut airs. The agreements to cite are exactly those that permit some wanted country, outlet and day, and they alone permit as much of the request as the full file does (cuts.stet, rights.stet). Putting them into rows is only tested.
 
@@ -80,6 +81,7 @@ A smaller search is a guess, which is checked on every call by judging the clip 
 - Choosing between windows that have equally few blockers: the fewest days missing, and then the earliest. This is compared with a slow model, on generated clips.
 - That the form makes the edit that was meant, and that the browser keeps the link. Generated edits are made on the page and compared with a model. The presets and the advice for an unfinished search have examples.
 - All that's drawn or put into words: timelines, calendars, sentences, the letter and the sheet. Tests read these back, and compare them with answers worked out by hand.
+- That every cut in a readable saved list is counted, listed and on the sheet, whatever has become of its clip.
 - Trimming, coming back to a trim, playing, saving cuts, Undo, using two tabs, and fitting a phone. A test sees that cuts are saved where a crash can't take them, but killing the browser has only been tried by hand.
 
 Verdicts on the archive, and the sheets of generated cuts, are also compared with slow models that look up each day by itself.

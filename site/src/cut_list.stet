@@ -13,8 +13,9 @@ Saved is Json
 live earlier = storage.slot("cuts", Saved {})
 live saved = storage.slot("cuts", @earlier.value, area: :unsent)
 
-pub live entries: List<(Clip, Cut)> =
-  @saved.value.cuts.filter_map(cut => (try archive.find(cut.clip_id), cut))
+// A cut has no clip if that has left the archive.
+pub live entries: List<(Clip?, Cut)> =
+  @saved.value.cuts.map(cut => (archive.find(cut.clip_id), cut))
 
 pub fn has(cut: Cut) -> Bool { @saved.value.cuts.has(cut) }
 

@@ -10,11 +10,16 @@ const headings: List<Text> = [
   "Clip", "In", "Out", "Sound", "Cut", "For", "Material", "Agreements", "Missing",
 ]
 
-pub fn write(entries: [(Clip, Cut)], request: Request) -> Text {
+pub fn write(entries: [(Clip?, Cut)], request: Request) -> Text {
   var out = csv.Writer.for_people(',')
   out.write_row(headings)
-  for (clip, cut) in entries {
-    about = cut_cells(clip, cut, request)
+  for (source, cut) in entries {
+    about = cut_cells(source, cut, request)
+    clip = source else {
+      out.write_row(about + ["", "", "This clip is no longer in the archive."])
+      continue
+    }
+
     for layer in cut.material(clip) { out.write_row((copy about) + layer_cells(layer, request)) }
 
     if not clip.has_footage_throughout(cut.span) {
@@ -26,11 +31,11 @@ pub fn write(entries: [(Clip, Cut)], request: Request) -> Text {
   "\u{feff}{out.take_text()}"
 }
 
-fn cut_cells(clip: Clip, cut: Cut, request: Request) -> List<Text> {
-  standing = if cut.fitness(clip, request) == :blocked { "NOT CLEARED" } else { "Cleared" }
+fn cut_cells(source: Clip?, cut: Cut, request: Request) -> List<Text> {
+  standing = if cut.is_cleared(source, request) { "Cleared" } else { "NOT CLEARED" }
   purpose = wording.showings(request.showings).join("; ")
   [
-    clip.title,
+    wording.clip_name(source, cut),
     with_hours(cut.span.from),
     with_hours(cut.span.to),
     cut.sound.name,

@@ -1,7 +1,8 @@
 // Puts seconds, days and missing permissions into words.
 import time { Date, DayNumber }
 import ./rules/clearance { Request }
-import ./rules/clips { Layer }
+import ./rules/clips { Clip, Layer }
+import ./rules/cuts { Cut }
 import ./rules/days { Days }
 import ./rules/rights { Country, Outlet, Showing }
 import ./rules/spans { Span }
@@ -11,6 +12,9 @@ pub fn timecode(second: Int) -> Text { "{second / 60}:{(second % 60).zero_pad(2)
 pub fn span(seconds: Span) -> Text { "{timecode(seconds.from)}–{timecode(seconds.to)}" }
 
 pub fn seconds(count: Int) -> Text { count.with_noun("second", "seconds") }
+
+// A clip that has left the archive has only the name that its cut was saved with.
+pub fn clip_name(source: Clip?, cut: Cut) -> Text { source?.title else cut.clip_id }
 
 pub fn day(number: DayNumber) -> Text {
   date = Date.from_day_number(number)

@@ -50,3 +50,10 @@ pub fn Cut.fitness(self, clip: Clip, request: Request) -> Fitness {
   if not clearance.is_cleared(clip, request, @sound, @span) { return :blocked }
   if @span.length() < request.seconds { :short } else { :usable }
 }
+
+// `source` is none if the cut's clip has left the archive, and then nothing clears it.
+pub fn Cut.is_cleared(self, source: Clip?, request: Request) -> Bool {
+  claim result == (source is some(clip) and may_air_all(clip, request, @sound, @span))
+
+  source is some(clip) and @fitness(clip, request) != :blocked
+}

@@ -38,9 +38,9 @@ pub view CutsPage(request: Request) {
   }
 }
 
-fn headline(entries: [(Clip, Cut)], request: Request) -> Text {
+fn headline(entries: [(Clip?, Cut)], request: Request) -> Text {
   if entries.is_empty() { return "Your cut list is empty" }
-  cleared = entries.filter(((clip, cut)) => cut.fitness(clip, request) != :blocked)
+  cleared = entries.filter(((source, cut)) => cut.is_cleared(source, request))
   seconds = cleared.sum(((_, cut)) => Int(cut.span.length()))
   "{cleared.size} of {entries.size.with_noun("cut", "cuts")} cleared, running {wording.seconds(seconds)}"
 }
@@ -49,13 +49,13 @@ fn headline(entries: [(Clip, Cut)], request: Request) -> Text {
 data Row { position: Int, title: Text, extent: Text, seconds: Int, sound: Text }
 pub Row is fields.Fields
 
-fn rows_of(entries: [(Clip, Cut)]) -> List<Row> {
+fn rows_of(entries: [(Clip?, Cut)]) -> List<Row> {
   List.filled_by(entries.size, position => {
-    (clip, cut) = entries[position]
+    (source, cut) = entries[position]
     sound = if cut.sound == :muted { "Muted" } else { "On" }
     Row {
       position,
-      title: clip.title,
+      title: wording.clip_name(source, cut),
       extent: wording.span(cut.span),
       seconds: cut.span.length(),
       sound,
@@ -80,18 +80,20 @@ view CutTable(request: Request) {
 
   <data_table.Table table={@table} label="Cut list" class="in-pane">
     view cell(row, field) {
-      (clip, cut) = cut_list.entries.get(row.position) else return
+      (source, cut) = cut_list.entries.get(row.position) else return
       match field {
-        "title" => {
+        "title" => if source is some(clip) {
           <a class="source" href={desk.link(trims.write_page(clip, trims.of_cut(cut)))}>
             <span class="thumb"><Frame clip={clip} time={F64(cut.span.from)}/></span>{clip.title}
           </a>
+        } else {
+          "{row.title}"
         }
-        "standing" => <CutStanding clip={clip} cut={cut} request={request}/>
+        "standing" => <CutStanding source={source} cut={cut} request={request}/>
         "actions" => {
           <button
             class="icon ghost"
-            aria-label="Remove {clip.title}, {row.extent}"
+            aria-label="Remove {row.title}, {row.extent}"
             on.click={cut_list.remove(cut)}
           >
             <Icon name={icons.trash}/>
@@ -104,12 +106,14 @@ view CutTable(request: Request) {
   if @table.page_count > 1 { <data_table.Footer table={@table}/> }
 }
 
-view CutStanding(clip: Clip, cut: Cut, request: Request) {
-  if cut.fitness(clip, request) == :blocked {
+view CutStanding(source: Clip?, cut: Cut, request: Request) {
+  if cut.is_cleared(source, request) {
+    <span class="status success">"Cleared"</span>
+  } else if source is some(clip) {
     titles = verdicts.blockers(clip, request, cut.sound, cut.span).map(layer => layer.title)
     cause = if titles.is_empty() { "unlogged seconds" } else { wording.series(titles) }
     <span class="status danger">"Blocked by {cause}"</span>
   } else {
-    <span class="status success">"Cleared"</span>
+    <span class="status danger">"No longer in the archive"</span>
   }
 }
