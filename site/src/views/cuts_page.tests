@@ -240,3 +240,18 @@ test "whatever has become of the saved cuts, the list and the sheet have each on
     "{fate.title}|00:00:{fate.from + seconds}|{standing}"
   })
 }
+
+const unreadable = "Your saved cut list couldn’t be read"
+
+test "a list that can't be read says so, until a cut is kept" {
+  tab = open_tab("/?page=cuts")
+  expect tab.texts(css("h1")) == ["Your cut list is empty"]
+  tab.store(:unsent, "cuts", "not a list")
+  expect tab.texts(css("h1")) == [unreadable]
+  tab.reload()
+  expect tab.texts(css("h1, .empty")) == [unreadable, "Keeping a cut will start a new list."]
+  tab.visit("/?page=bergen")
+  tab.click("Add to cut list")
+  tab.click("Cut list (1)")
+  expect tab.texts(css("h1")) == ["1 of 1 cut cleared, running 32 seconds"]
+}
