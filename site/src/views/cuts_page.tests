@@ -1,6 +1,6 @@
 import csv
 import json
-import test_tabs { css, open_tab }
+import test_tabs { TabStorageArea, css, open_tab }
 
 with test_tabs
 
@@ -254,4 +254,56 @@ test "a list that can't be read says so, until a cut is kept" {
   tab.click("Add to cut list")
   tab.click("Cut list (1)")
   expect tab.texts(css("h1")) == ["1 of 1 cut cleared, running 32 seconds"]
+}
+
+// An earlier version of the page saved in `:local`, and what it left there may be out of date.
+test "however the list in use is damaged, no other stands in for it, and a new one starts afresh" {
+  set_time_limit(120s)
+  whole = saved_list([narvik_cut, bergen_cut])
+  damaged = each(
+    Text(whole.first_bytes(40)),
+    whole.replace("cuts", "cutz"),
+    whole.replace("muted", "loud"),
+    whole.replace("25", "5"),
+    Text(`{"cuts":null}`),
+    Text(""),
+  )
+  area = each(TabStorageArea.local, TabStorageArea.unsent)
+  tab = open_tab("/?page=cuts")
+  tab.store(:local, "cuts", whole)
+  tab.store(area, "cuts", damaged)
+  tab.reload()
+  expect tab.texts(css("h1")) == [unreadable] and tab.count(css("tbody tr")) == 0
+  tab.visit("/?page=bergen")
+  expect tab.stored(area, "cuts") == damaged
+  tab.click("Add to cut list")
+  expect tab.stored(:unsent, "cuts") == saved_list([bergen_cut])
+  tab.click("Cut list (1)")
+  expect tab.texts(css("h1")) == ["1 of 1 cut cleared, running 32 seconds"]
+}
+
+// A tab that was frozen hasn't heard of the damage, and still offers its buttons.
+test "only keeping a cut replaces a list that's damaged while the page is open" {
+  set_time_limit(120s)
+  remove = "Remove narvik, 0:05–0:25"
+  (area, button, is_heard) = each(
+    (TabStorageArea.unsent, "Undo", true),
+    (TabStorageArea.unsent, "Undo", false),
+    (TabStorageArea.unsent, remove, false),
+    (TabStorageArea.local, remove, false),
+    (TabStorageArea.unsent, "Add to cut list", false),
+    (TabStorageArea.local, "Add to cut list", false),
+  )
+  is_keeping = button == "Add to cut list"
+  tab = open_tab(if is_keeping { "/?page=bergen" } else { "/?page=cuts" })
+  tab.store(:local, "cuts", saved_list([narvik_cut]))
+  if button == "Undo" { tab.click(remove) }
+  tab.store(area, "cuts", "not a list", is_heard: is_heard)
+  tab.click(button)
+  if is_keeping {
+    expect tab.stored(:unsent, "cuts") == saved_list([bergen_cut])
+  } else {
+    expect tab.stored(area, "cuts") == "not a list"
+    expect tab.texts(css("h1")) == [unreadable]
+  }
 }
