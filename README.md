@@ -38,6 +38,7 @@ Where the brief is silent, the page decides:
 - Misses are ordered by fewest permissions, then with sound before muted, then by fewest days missing.
 - Saved cuts are judged by the present search, and not by the one that found them.
 - A saved cut whose clip has left the archive keeps its place, under the name that it was saved with and with no link. It counts as a cut that isn't cleared, has one NOT CLEARED row on the sheet, and can be removed like any other.
+- If any part of the saved list can't be read, the cut list says so and shows no cuts. Only keeping a cut replaces what's saved, and that starts a new list. Until then, an Undo that's still on offer does nothing.
 - An outlet can have its own dates, and forgets them when it's unticked.
 
 ## Limits
@@ -82,6 +83,7 @@ A smaller search is a guess, which is checked on every call by judging the clip 
 - That the form makes the edit that was meant, and that the browser keeps the link. Generated edits are made on the page and compared with a model. The presets and the advice for an unfinished search have examples.
 - All that's drawn or put into words: timelines, calendars, sentences, the letter and the sheet. Tests read these back, and compare them with answers worked out by hand.
 - That every cut in a readable saved list is counted, listed and on the sheet, whatever has become of its clip.
+- That a list that can't be read is reported, and is left alone until a cut is kept.
 - Trimming, coming back to a trim, playing, saving cuts, Undo, using two tabs, and fitting a phone. A test sees that cuts are saved where a crash can't take them, but killing the browser has only been tried by hand.
 
 Verdicts on the archive, and the sheets of generated cuts, are also compared with slow models that look up each day by itself.

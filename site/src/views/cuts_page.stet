@@ -22,10 +22,18 @@ pub view CutsPage(request: Request) {
 
   <header class="lead">
     <a class="back" href={desk.link("")}><Icon name={icons.arrow_left}/>"All results"</a>
-    <h1 tabindex="-1" autofocus={desk.has_just_moved}>{headline(cut_list.entries, request)}</h1>
+    <h1 tabindex="-1" autofocus={desk.has_just_moved}>
+      if cut_list.is_unreadable {
+        "Your saved cut list couldn’t be read"
+      } else {
+        "{headline(cut_list.entries, request)}"
+      }
+    </h1>
     <Purpose request={request}/>
   </header>
-  if cut_list.entries.is_empty() {
+  if cut_list.is_unreadable {
+    <p class="empty">"Keeping a cut will start a new list."</p>
+  } else if cut_list.entries.is_empty() {
     <p class="empty">"Open a clip, trim it to a cleared stretch, and add that to the list."</p>
   } else {
     <CutTable request={request}/>
