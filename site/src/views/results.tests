@@ -129,3 +129,9 @@ test "a miss that muting brings no nearer keeps its sound" {
   expect tab.texts(css(".extent")) == ["Your cut: 0:14–1:04, 50 seconds"]
   expect not tab.is_checked("Mute the sound")
 }
+
+test "a lone clip that isn't ready is spoken of in the singular" {
+  tab = open_tab("/")
+  tab.type("Footage of", "tromso")
+  expect tab.texts(css("h1")) == ["0 of 1 clip has 20 seconds you can air"]
+}
