@@ -1,4 +1,5 @@
 import test_tabs { css, open_tab }
+import ../rules/samples
 
 with test_tabs
 
@@ -134,4 +135,19 @@ test "a lone clip that isn't ready is spoken of in the singular" {
   tab = open_tab("/")
   tab.type("Footage of", "tromso")
   expect tab.texts(css("h1")) == ["0 of 1 clip has 20 seconds you can air"]
+}
+
+test "the headline's noun and verb agree with none, one or several of each count" {
+  (ready, missed, opening) = each(
+    (0, 1, "0 of 1 clip has"),
+    (1, 0, "1 of 1 clip has"),
+    (0, 2, "0 of 2 clips have"),
+    (1, 1, "1 of 2 clips has"),
+    (2, 0, "2 of 2 clips have"),
+    (2, 1, "2 of 3 clips have"),
+  )
+  clip = archive.all[0]
+  findings = List.filled(ready, Finding { clip, verdict: :ready(samples.span(0, 20)) })
+    + List.filled(missed, Finding { clip, verdict: :too_short })
+  expect headline(findings, samples.request(20)) == "{opening} 20 seconds you can air"
 }
