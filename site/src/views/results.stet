@@ -60,7 +60,7 @@ fn headline(findings: [Finding], request: Request) -> Text {
   if findings.is_empty() { return "No clips match those words" }
   ready = findings.count(it => it.group() == :ready)
   total = findings.size.with_noun("clip", "clips")
-  verb = if ready == 1 { "has" } else { "have" }
+  verb = if ready == 1 or findings.size == 1 { "has" } else { "have" }
   "{ready} of {total} {verb} {wording.seconds(request.seconds)} you can air"
 }
 
