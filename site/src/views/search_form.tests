@@ -210,3 +210,19 @@ test "each edit changes its own part of the search, and the rest survives" (edit
     for outlet in Outlet.all { expect tab.is_checked(outlet.label) == booked.has(outlet) }
   }
 }
+
+// A test can't read a button's color. The look marks a pressed one that's in a segmented group.
+test "a term looks chosen just while the dates span it" {
+  chosen = css(".segmented > [aria-pressed=true]")
+  tab = open_tab("/")
+  expect tab.texts(chosen) == ["1 year"]
+  tab.type("Last day", "2028-02-28")
+  expect tab.count(chosen) == 0
+  for term in ["1 month", "6 months", "1 year", "5 years"] {
+    tab.click(term)
+    expect tab.texts(chosen) == [term]
+  }
+
+  tab.type("First day", "")
+  expect tab.count(chosen) == 0
+}
