@@ -137,7 +137,7 @@ view DateField(label: Str, suffix: Str, date: Date?, on.choose: Date?) {
 
 // Buttons that set the last day from the first.
 view Terms(dates: Dates, on.choose: Dates) {
-  <div class="presets">
+  <div class="segmented">
     for (label, months) in [("1 month", 1), ("6 months", 6), ("1 year", 12), ("5 years", 60)]
         key months {
       term = dates.lasting(months)
