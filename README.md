@@ -24,7 +24,7 @@ From the brief:
 - A one-day gap between agreements is a gap.
 - Material with no recorded permission isn't cleared.
 
-Where the brief is silent, the page decides:
+Where the brief is silent:
 
 - Each word has to be somewhere in a clip's title, place, year, keywords or material, even inside a longer word. Case, accents and punctuation don't count, and every clip matches "footage".
 - A term includes both its first day and its last. A cut at 0:14–0:46 is 32 seconds long, and stops just before 0:46.
@@ -40,6 +40,7 @@ Where the brief is silent, the page decides:
 - A saved cut whose clip has left the archive keeps its place, under the name that it was saved with and with no link. It counts as a cut that isn't cleared, has one NOT CLEARED row on the sheet, and can be removed like any other.
 - If any part of the saved list can't be read, the cut list says so and shows no cuts. Only keeping a cut replaces what's saved, and that starts a new list. Until then, an Undo that's still on offer does nothing.
 - An outlet can have its own dates, and forgets them when it's unticked.
+- A term's button, such as "1 year", looks chosen while the dates span just that term.
 
 ## Limits
 
@@ -80,7 +81,7 @@ A smaller search is a guess, which is checked on every call by judging the clip 
 
 - Matching words and ordering the results.
 - Choosing between windows that have equally few blockers: the fewest days missing, and then the earliest. This is compared with a slow model, on generated clips.
-- That the form makes the edit that was meant, and that the browser keeps the link. Generated edits are made on the page and compared with a model. The presets and the advice for an unfinished search have examples.
+- That the form makes the edit that was meant, and that the browser keeps the link. Generated edits are made on the page and compared with a model. The presets and the advice for an unfinished search have examples. A test sees which term is marked as chosen, but its color has only been checked in pictures.
 - All that's drawn or put into words: timelines, calendars, sentences, the letter and the sheet. Tests read these back, and compare them with answers worked out by hand.
 - That every cut in a readable saved list is counted, listed and on the sheet, whatever has become of its clip.
 - That a list that can't be read is reported, and is left alone until a cut is kept.
