@@ -14,7 +14,8 @@ It's a web page with no server, written in Stet. Stet's pages are experimental, 
 1. **Say what you need:** words, seconds, countries, outlets and dates. An outlet can have its own dates, as for one night of television beside a year of streaming. The page opens on twenty seconds of harbor footage, for the year from 1 March 2027. The search is in the address, so you can share it.
 2. **Read the shortlist.** A clip is ready, ready if muted, a near miss or out of reach. A miss names the material that blocks it, with the countries, outlets and days that it lacks. It may offer a smaller search that works, such as "Drop Iceland".
 3. **Open a clip** to play, trim and mute it. A trim that you make goes in the address too. A calendar shows how each layer's agreements fit together, and you can copy a letter that asks for what's missing.
-4. **Keep cleared cuts** in a list, which is saved in your browser. Each opens as it was kept. The list downloads as a clearance sheet in CSV.
+4. **Record the answer** as an agreement on that material. It counts once it's signed. "Agreements" opens the register, where each can be edited or removed.
+5. **Keep cleared cuts** in a list, which is saved in your browser. Each opens as it was kept. The list downloads as a clearance sheet in CSV.
 
 ## The rules
 
@@ -41,6 +42,20 @@ Where the brief is silent:
 - If any part of the saved list can't be read, the cut list says so and shows no cuts. Only keeping a cut replaces what's saved, and that starts a new list. Until then, an Undo that's still on offer does nothing.
 - An outlet can have its own dates, and forgets them when it's unticked.
 - A term's button, such as "1 year", looks chosen while the dates span just that term.
+
+For agreements that you record:
+
+- One clears nothing until it's signed, and nothing beyond its own material in that clip, its seconds, countries, outlets and days. The archive's own cover all of their material, and can't be changed.
+- Recording one never blocks a second that was cleared, and removing it leaves every answer as if it had never been recorded.
+- Agreements piece together second by second. In a window or a cut, material lacks a country, outlet and day if any of its seconds there lacks it. It's still one permission.
+- The Permissions section, its calendar and the letter go by the material's seconds in the present cut, muted or not, or by all its seconds if it has none there. The calendar draws an agreement only if it's for some of those seconds, and only on days that none of them lacks. The letter lists every signed agreement as on record.
+- An unsigned one stays out of the calendar, the letter and the sheet. Wherever the page says what a blocker lacks, it names all of that material's unsigned ones as awaiting signature. "No permission is on record" is said only of material that has no signed agreement at all.
+- The sheet cites a signed one only if it permits some wanted country, outlet and day in a second of its material that the cut airs. These follow the archive's, oldest first. What it cites for a cleared cut is enough to clear it.
+- The form starts unsigned, with the letter's seconds and the first thing that the letter asks for. If nothing is missing, its countries, outlets and days start blank. A time is typed as 1:04 or as 64.
+- It's refused if a field is blank or can't be read, the days or the seconds run backward, or the span leaves the clip or holds none of the material. Outer spaces are dropped. A reference can't contain a space, or repeat one that its material has, whatever its case.
+- The register is oldest first, and opens even while the search is unfinished. An edit and an Undo both keep an agreement's place. Undo does nothing, and says so, if the reference has since been reused on that material. An edit is refused if another tab has changed or removed the agreement meanwhile.
+- They're saved in your browser, and never go in a link. One whose clip or material has left the archive stays in the register, clears nothing, and can only be removed.
+- If any part of what's saved can't be read, none counts, and every screen says so. That includes one with no reference, licensor, country or outlet. Only recording one replaces what's saved, and until then an Undo does nothing.
 
 ## Limits
 
