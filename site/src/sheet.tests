@@ -56,7 +56,10 @@ test "a drawn cut's sheet agrees with a day-by-day model" (
   b: Second,
   sound: Sound,
 ) {
-  (clip, request) = (samples.drawn_clip(layers), samples.wide_request(5))
+  (clip, request) = (
+    samples.drawn_clip(layers.map(it => samples.DrawnLayer { ..it, records: [] })),
+    samples.wide_request(5),
+  )
   (from, to) = (min(a, b), max(a, b) + 1)
 
   // Each row has its material, the agreements that it cites, and whether anything is missing.
@@ -68,7 +71,7 @@ test "a drawn cut's sheet agrees with a day-by-day model" (
       if layer.kind == :footage { logged.add(second) }
     }
 
-    by_day = samples.references_by_day(layer, request)
+    by_day = samples.references_by_day(layer, request, start)
     cited = layer.agreements.map(it => it.reference).filter(it => by_day.any(day => day.has(it)))
     expected.push((layer.title, cited.join(" "), by_day.any(day => day.is_empty())))
   }

@@ -13,10 +13,16 @@ pub spec fn may_air(clip: Clip, request: Request, sound: Sound, second: Int) -> 
     layer.kind == :footage and reaches_audience(layer, sound, second)
   })
     and every layer in clip.layers {
-      if reaches_audience(layer, sound, second) {
-        rights.is_always_permitted(layer.agreements, request.showings)
-      }
+      if reaches_audience(layer, sound, second) { is_permitted_at(layer, request, second) }
     }
+}
+
+pub spec fn is_permitted_at(layer: Layer, request: Request, second: Int) -> Bool {
+  every showing in request.showings {
+    every day in showing.days.first..=showing.days.last {
+      layer.permits(second, showing.country, showing.outlet, day)
+    }
+  }
 }
 
 pub spec fn reaches_audience(layer: Layer, sound: Sound, second: Int) -> Bool {
@@ -29,17 +35,25 @@ pub spec fn may_air_all(clip: Clip, request: Request, sound: Sound, span: Span) 
     and every second in span.from..span.to { may_air(clip, request, sound, second) }
 }
 
-pub spec fn is_uncleared(layer: Layer, request: Request, sound: Sound) -> Bool {
-  layer.is_aired(sound) and not rights.is_always_permitted(layer.agreements, request.showings)
+// The seconds of a layer that lack some permission.
+pub fn uncleared_spans(layer: Layer, request: Request) -> List<Span> {
+  claim every second: Int {
+    result.any(span => span.has(second))
+      == (layer.is_at(second) and not is_permitted_at(layer, request, second))
+  }
+
+  claim every span in result { layer.is_steady(span) }
+
+  layer.pieces()
+    .filter(piece => not rights.covers_all(layer.agreements_at(piece.from), request.showings))
 }
 
-// The layers that the audience would get, and that lack some permission.
-pub fn uncleared_layers(clip: Clip, request: Request, sound: Sound) -> List<Layer> {
-  claim result == clip.layers.filter(layer => is_uncleared(layer, request, sound))
+pub fn is_uncleared_within(layer: Layer, request: Request, window: Span) -> Bool {
+  claim result == any second in window.from..window.to {
+    layer.is_at(second) and not is_permitted_at(layer, request, second)
+  }
 
-  clip.layers.filter(
-    layer => layer.is_aired(sound) and not rights.covers_all(layer.agreements, request.showings)
-  )
+  uncleared_spans(layer, request).any(span => span.overlaps(window))
 }
 
 // Says of each second of the clip whether it's cleared.
@@ -47,10 +61,11 @@ pub fn cleared_seconds(clip: Clip, request: Request, sound: Sound) -> List<Bool>
   claim result.size == clip.length
   claim every second in 0..clip.length { result[second] == may_air(clip, request, sound, second) }
 
-  uncleared = uncleared_layers(clip, request, sound)
+  uncleared =
+    clip.layers.filter(it => it.is_aired(sound)).flat_map(it => uncleared_spans(it, request))
   List.filled_by(
     clip.length,
-    second => clip.has_footage_at(second) and not uncleared.any(layer => layer.is_at(second)),
+    second => clip.has_footage_at(second) and not uncleared.any(span => span.has(second)),
   )
 }
 

@@ -1,4 +1,5 @@
-import ./samples { clip, licensed, request, span, unlicensed }
+import ./clips { Recorded }
+import ./samples { clip, licensed, request, signed, span, unlicensed }
 
 // "#" is cleared, "m" is cleared if muted, and "." is blocked.
 fn picture(sample: Clip) -> Text {
@@ -38,4 +39,19 @@ test "a span that runs past the clip's end isn't cleared" {
   sample = clip(5, [licensed(:footage, 0, 9)])
   expect is_cleared(sample, request(1), :kept, span(0, 5))
   expect not is_cleared(sample, request(1), :kept, span(0, 6))
+}
+
+fn bought(recorded: [Recorded]) -> Clip {
+  clip(8, [Layer { ..unlicensed(:footage, 0, 8), recorded }])
+}
+
+test "a recorded agreement clears its own seconds, and only once it's signed" {
+  expect picture(bought([signed(2, 5)])) == "..###..."
+  expect picture(bought([Recorded { ..signed(2, 5), is_signed: false }])) == "........"
+}
+
+test "recorded agreements piece together by seconds and by days, and one second is a gap" {
+  expect picture(bought([signed(4, 7), signed(0, 4)])) == "#######."
+  expect picture(bought([signed(0, 3), signed(4, 8)])) == "###.####"
+  expect picture(bought([signed(0, 5, last: 14), signed(3, 8, first: 15)])) == "...##..."
 }

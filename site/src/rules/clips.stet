@@ -1,5 +1,5 @@
 // A clip, and the overlapping material that it's made of.
-import ./rights { Agreement }
+import ./rights { Agreement, Country, Outlet }
 import ./spans { Span }
 
 // Someone who performs on camera can still be seen when the sound is off.
@@ -14,8 +14,74 @@ pub table Kind | label: Str              | is_seen: Bool {
 
 pub type Sound = kept | muted
 
-// One piece of material, with the seconds that it's in and every agreement recorded for it.
-pub data Layer { key title: Text, kind: Kind, spans: List<Span>, agreements: List<Agreement> }
+// An agreement that the producer has recorded. Unlike the archive's, it's for just some seconds.
+pub data Recorded { terms: Agreement, span: Span, is_signed: Bool }
+
+pub spec fn Recorded.permits(self, second: Int, country: Country, outlet: Outlet, day: Int) -> Bool {
+  @is_signed and @span.from <= second < @span.to and @terms.permits(country, outlet, day)
+}
+
+// One piece of material, with the seconds that it's in. `agreements` are the archive's own, and
+// `recorded` are the producer's, oldest first.
+pub data Layer {
+  key title: Text,
+  kind: Kind,
+  spans: List<Span>,
+  agreements: List<Agreement>,
+  recorded: List<Recorded> = [],
+}
+
+// The rule for one second of it on one day, which the claims measure the code against.
+pub spec fn Layer.permits(self, second: Int, country: Country, outlet: Outlet, day: Int) -> Bool {
+  rights.is_permitted(@agreements, country, outlet, day)
+    or any it in @recorded { it.permits(second, country, outlet, day) }
+}
+
+pub fn Layer.agreements_at(self, second: Int) -> List<Agreement> {
+  claim every country: Country {
+    every outlet: Outlet {
+      every day: Int {
+        rights.is_permitted(result, country, outlet, day) == @permits(second, country, outlet, day)
+      }
+    }
+  }
+
+  @agreements + @recorded.filter(it => it.is_signed and it.span.has(second)).map(it => it.terms)
+}
+
+// Whether no recorded agreement begins or ends inside the piece.
+pub spec fn Layer.is_steady(self, piece: Span) -> Bool {
+  every it in @recorded {
+    not (piece.from < it.span.from < piece.to) and not (piece.from < it.span.to < piece.to)
+  }
+}
+
+// Its seconds, divided so that the first second of each piece can speak for the rest.
+pub fn Layer.pieces(self) -> List<Span> {
+  claim every second: Int { result.any(piece => piece.has(second)) == @is_at(second) }
+  claim every piece in result { @is_steady(piece) }
+
+  @spans.flat_map(span => @pieces_of(span))
+}
+
+fn Layer.pieces_of(self, span: Span) -> List<Span> {
+  claim every second: Int { result.any(piece => piece.has(second)) == span.has(second) }
+  claim every piece in result { @is_steady(piece) }
+
+  var found = List<Span>(), from = span.from
+  while from < span.to {
+    var to = span.to
+    for it in @recorded {
+      if from < it.span.from < to { to = it.span.from }
+      if from < it.span.to < to { to = it.span.to }
+    }
+
+    found.push(Span { from, to })
+    from = to
+  }
+
+  found
+}
 
 pub fn Layer.is_at(self, second: Int) -> Bool { @spans.any(span => span.has(second)) }
 

@@ -2,8 +2,9 @@
 import time { Date }
 import ./clearance { Request }
 import ./clips { Clip }
-import ./rights { Country, Outlet }
+import ./rights { Country, Outlet, Showing }
 import ./search { Booking, Dates, Search }
+import ./shortfalls
 import ./spans
 import ./verdicts
 
@@ -122,8 +123,12 @@ fn guesses(clip: Clip, request: Request) -> List<Compromise> {
   proved require not verdicts.has_stretch(clip, request, :kept)
   claim every guess in result { guess.drops_nothing() or guess.is_part_of(request) }
 
-  blockers = verdicts.closest_miss(clip, request, :kept)?.blockers else []
-  gaps = blockers.flat_map(layer => rights.missing(layer.agreements, request.showings))
+  gaps = if verdicts.closest_miss(clip, request, :kept) is some(miss) {
+    miss.blockers.flat_map(layer => shortfalls.missing(layer, request, miss.window))
+  } else {
+    List<Showing>()
+  }
+
   prove every gap in gaps {
     any it in request.showings { it.country == gap.country and it.outlet == gap.outlet }
   }

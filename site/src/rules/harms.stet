@@ -17,6 +17,7 @@ spec fn is_offered(clip: Clip, request: Request, layer: Layer) -> Bool {
 
 pub proof fn nothing_is_offered_without_paperwork(clip: Clip, request: Request, layer: Layer) {
   require clip.layers.has(layer) and layer.agreements.is_empty()
+  require every it in layer.recorded { not it.is_signed }
   claim not is_offered(clip, request, layer)
 
   showing = request.showings[0]
@@ -34,9 +35,13 @@ pub proof fn nothing_is_offered_across_a_lapse(
   require clip.layers.has(layer) and request.showings.has(showing)
   require showing.days.first <= day <= showing.days.last
   require every it in layer.agreements { it.term.last < day or day < it.term.first }
+  require every it in layer.recorded {
+    not it.is_signed or it.terms.term.last < day or day < it.terms.term.first
+  }
+
   claim not is_offered(clip, request, layer)
 
-  prove not rights.is_permitted(layer.agreements, showing.country, showing.outlet, day)
+  prove every second: Int { not layer.permits(second, showing.country, showing.outlet, day) }
 
   offered_only_if_permitted(clip, request, layer)
 }
@@ -52,11 +57,17 @@ pub proof fn nothing_is_offered_where_nobody_agreed(
     not it.countries.has(showing.country) or not it.outlets.has(showing.outlet)
   }
 
+  require every it in layer.recorded {
+    not it.is_signed
+      or not it.terms.countries.has(showing.country)
+      or not it.terms.outlets.has(showing.outlet)
+  }
+
   claim not is_offered(clip, request, layer)
 
-  prove not rights.is_permitted(
-    layer.agreements, showing.country, showing.outlet, showing.days.first,
-  )
+  prove every second: Int {
+    not layer.permits(second, showing.country, showing.outlet, showing.days.first)
+  }
 
   offered_only_if_permitted(clip, request, layer)
 }
@@ -93,8 +104,10 @@ pub proof fn two_letters_are_never_out_of_reach(
 ) {
   require span.length() >= request.seconds and clip.has_footage_throughout(span)
   require every i, layer in clip.layers {
-    if i != one and i != other and layer.is_aired(sound) and layer.is_within(span) {
-      rights.is_always_permitted(layer.agreements, request.showings)
+    every second in span.from..span.to {
+      if i != one and i != other and layer.is_aired(sound) and layer.is_at(second) {
+        clearance.is_permitted_at(layer, request, second)
+      }
     }
   }
 
@@ -116,7 +129,7 @@ pub proof fn a_muted_miss_blames_no_sound(clip: Clip, request: Request) {
 proof fn offered_only_if_permitted(clip: Clip, request: Request, layer: Layer) {
   require clip.layers.has(layer)
   claim if is_offered(clip, request, layer) {
-    rights.is_always_permitted(layer.agreements, request.showings)
+    any second: Int { clearance.is_permitted_at(layer, request, second) }
   }
 }
 

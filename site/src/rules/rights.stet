@@ -38,7 +38,7 @@ pub data Agreement {
   term: Days,
 }
 
-spec fn Agreement.permits(self, country: Country, outlet: Outlet, day: Int) -> Bool {
+pub spec fn Agreement.permits(self, country: Country, outlet: Outlet, day: Int) -> Bool {
   @countries.has(country) and @outlets.has(outlet) and @term.first <= day <= @term.last
 }
 
@@ -132,6 +132,37 @@ pub fn missing(agreements: [Agreement], wanted: [Showing]) -> List<Showing> {
 
   wanted.flat_map(showing => missing_days(agreements, showing)
     .map(gap => Showing { ..showing, days: gap }))
+}
+
+// The wanted showings that are in any of these, in whole runs of days that don't overlap.
+pub fn joined(parts: [Showing], wanted: [Showing]) -> List<Showing> {
+  claim every country: Country {
+    every outlet: Outlet {
+      every day: Int {
+        result.any(it => it.has(country, outlet, day))
+          == (wanted.any(it => it.has(country, outlet, day))
+            and parts.any(it => it.has(country, outlet, day)))
+      }
+    }
+  }
+
+  claim every run in result {
+    any it in wanted { it.country == run.country and it.outlet == run.outlet }
+  }
+
+  wanted.flat_map(showing => days_among(parts, showing)
+    .map(run => Showing { ..showing, days: run }))
+}
+
+fn days_among(parts: [Showing], showing: Showing) -> List<Days> {
+  claim every day: Int {
+    result.any(run => run.has(day))
+      == (showing.days.has(day) and parts.any(it => it.has(showing.country, showing.outlet, day)))
+  }
+
+  alike = parts.filter(it => it.country == showing.country and it.outlet == showing.outlet)
+  left_out = days.gaps(showing.days, alike.map(it => it.days))
+  days.gaps(showing.days, left_out)
 }
 
 pub fn covers(agreements: [Agreement], showing: Showing) -> Bool {

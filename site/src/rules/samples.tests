@@ -1,6 +1,6 @@
 // Short ways for the rules' tests to write their data. Days are plain numbers here.
 import ./clearance { Request }
-import ./clips { Clip, Kind, Layer, Length }
+import ./clips { Clip, Kind, Layer, Length, Recorded }
 import ./spans { Span }
 import ./days { Days }
 import ./rights { Agreement, Country, Outlet, Showing }
@@ -34,6 +34,15 @@ pub fn licensed(kind: Kind, from: Size, to: Size) -> Layer {
   Layer { ..unlicensed(kind, from, to), agreements: [agreement([:norway], [:tv], 0, 50)] }
 }
 
+// For Norwegian television, in these seconds and on these days.
+pub fn signed(from: Size, to: Size, first: u8 = 0, last: u8 = 50) -> Recorded {
+  Recorded {
+    terms: agreement([:norway], [:tv], first, last),
+    span: span(from, to),
+    is_signed: true,
+  }
+}
+
 pub fn clip(length: Length, layers: [Layer]) -> Clip {
   Clip { id: "test", title: "Test", place: "Oslo", year: 2000, keywords: "", length, layers }
 }
@@ -57,8 +66,33 @@ fn Reach.among<T: Copy>(self, pair: [T]) -> List<T> {
 
 pub data DrawnDeal { countries: Reach, outlets: Reach, ends: (Day, Day) }
 pub type DrawnDeals = List<DrawnDeal> where it.size <= 3
-pub data DrawnLayer { kind: Kind, ends: (Second, Second), deals: DrawnDeals }
+
+// Most are signed, and many are for all the days, so that they often clear something.
+pub type Progress = unsigned | signed | signed_for_all_days
+pub data DrawnRecord { deal: DrawnDeal, ends: (Second, Second), progress: Progress }
+pub type DrawnRecords = List<DrawnRecord> where it.size <= 4
+pub data DrawnLayer { kind: Kind, ends: (Second, Second), deals: DrawnDeals, records: DrawnRecords }
 pub type DrawnLayers = List<DrawnLayer> where it.size <= 5
+
+fn DrawnDeal.named(self, reference: Str) -> Agreement {
+  (a, b) = @ends
+  terms =
+    agreement(@countries.among(two_countries), @outlets.among(two_outlets), min(a, b), max(a, b))
+  Agreement { ..terms, reference }
+}
+
+fn DrawnRecord.named(self, reference: Str) -> Recorded {
+  deal = if @progress == :signed_for_all_days { DrawnDeal { ..@deal, ends: (0, 9) } } else { @deal }
+  Recorded {
+    terms: deal.named(reference),
+    span: drawn_span(@ends),
+    is_signed: @progress != :unsigned,
+  }
+}
+
+pub fn drawn_span(ends: (Second, Second)) -> Span {
+  span(min(ends.0, ends.1), max(ends.0, ends.1) + 1)
+}
 
 // Twelve seconds, whose first ten have footage that's permitted for everything.
 pub fn drawn_clip(drawn: [DrawnLayer]) -> Clip {
@@ -69,24 +103,12 @@ pub fn drawn_clip(drawn: [DrawnLayer]) -> Clip {
     },
   ]
   for i, layer in drawn {
-    var agreements = List<Agreement>()
-    for j, deal in layer.deals {
-      (a, b) = deal.ends
-      terms = agreement(
-        deal.countries.among(two_countries),
-        deal.outlets.among(two_outlets),
-        min(a, b),
-        max(a, b),
-      )
-      agreements.push(Agreement { ..terms, reference: "D{i}-{j}" })
-    }
-
-    (from, to) = layer.ends
     layers.push(Layer {
       title: "Layer {i}",
       kind: layer.kind,
-      spans: [span(min(from, to), max(from, to) + 1)],
-      agreements,
+      spans: [drawn_span(layer.ends)],
+      agreements: List.filled_by(layer.deals.size, j => layer.deals[j].named("D{i}-{j}")),
+      recorded: List.filled_by(layer.records.size, j => layer.records[j].named("R{i}-{j}")),
     })
   }
 
@@ -99,12 +121,18 @@ pub fn wide_request(seconds: Length) -> Request {
   Request { showings, seconds }
 }
 
-// For each wanted country, outlet and day, the references that permit it, looked up one by one.
-pub fn references_by_day(layer: Layer, wanted: Request) -> List<List<Text>> {
+// For each wanted country, outlet and day, the references that permit it in one second, looked up
+// one by one.
+pub fn references_by_day(layer: Layer, wanted: Request, second: Int) -> List<List<Text>> {
+  var in_force = copy layer.agreements
+  for it in layer.recorded {
+    if it.is_signed and it.span.from <= second < it.span.to { in_force.push(it.terms) }
+  }
+
   var found = List<List<Text>>()
   for it in wanted.showings {
     for day in it.days.first..=it.days.last {
-      permitting = layer.agreements.filter(
+      permitting = in_force.filter(
         deal => deal.countries.has(it.country)
           and deal.outlets.has(it.outlet)
           and deal.term.first <= day <= deal.term.last

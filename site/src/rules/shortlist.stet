@@ -63,10 +63,7 @@ fn rank(verdict: Verdict, request: Request) -> (Int, Int, Bool, Int) {
   match verdict {
     :ready(span) => (0, -span.length(), false, 0)
     :if_muted(span) => (1, -span.length(), false, 0)
-    :blocked(miss) => {
-      days_missing = miss.blockers.sum(it => verdicts.days_short(it, request))
-      (2, miss.blockers.size, miss.sound == :muted, days_missing)
-    }
+    :blocked(miss) => (2, miss.blockers.size, miss.sound == :muted, miss.days_short(request))
     :too_short => (3, 0, false, 0)
   }
 }

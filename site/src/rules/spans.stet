@@ -11,6 +11,13 @@ pub fn Span.between(start: Int, end: Int) -> Span? {
 
 pub fn Span.has(self, second: Int) -> Bool { @from <= second < @to }
 
+pub fn Span.overlaps(self, other: Span) -> Bool {
+  claim result == any second in other.from..other.to { @has(second) }
+
+  first_shared = max(@from, other.from)
+  @has(first_shared) and other.has(first_shared)
+}
+
 pub fn Span.length(self) -> Size {
   // Other claims measure with this, so it's tied to the seconds that are really in the span.
   claim @has(@from + result - 1) and not @has(@from + result)

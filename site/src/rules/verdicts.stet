@@ -1,7 +1,7 @@
 // Whether a clip has a long enough cleared stretch, and if not, what's in the way.
 import ./clearance { Request, may_air_all }
 import ./clips { Clip, Layer, Sound }
-import ./rights
+import ./shortfalls { Shortfall }
 import ./spans { Span }
 
 part proofs/verdicts
@@ -106,15 +106,17 @@ pub fn judge(clip: Clip, request: Request) -> Verdict {
 }
 
 pub spec fn blocks(layer: Layer, request: Request, sound: Sound, window: Span) -> Bool {
-  (any second in window.from..window.to { clearance.reaches_audience(layer, sound, second) })
-    and not rights.is_always_permitted(layer.agreements, request.showings)
+  any second in window.from..window.to {
+    clearance.reaches_audience(layer, sound, second)
+      and not clearance.is_permitted_at(layer, request, second)
+  }
 }
 
 pub spec fn blocker_count(clip: Clip, request: Request, sound: Sound, window: Span) -> Int {
   clip.layers.count(layer => blocks(layer, request, sound, window))
 }
 
-// The material in a window that lacks some permission.
+// The material that lacks some permission in one of its seconds in a window.
 pub fn blockers(clip: Clip, request: Request, sound: Sound, window: Span) -> List<Layer> {
   claim result.size == blocker_count(clip, request, sound, window)
   claim every layer in result {
@@ -125,8 +127,9 @@ pub fn blockers(clip: Clip, request: Request, sound: Sound, window: Span) -> Lis
     if blocks(layer, request, sound, window) { result.has(layer) }
   }
 
-  proof uncleared_layers_are_counted(clip, request, sound, window)
-  clearance.uncleared_layers(clip, request, sound).filter(layer => layer.is_within(window))
+  clip.layers.filter(
+    layer => layer.is_aired(sound) and clearance.is_uncleared_within(layer, request, window)
+  )
 }
 
 spec fn is_explained(clip: Clip, request: Request, miss: Miss) -> Bool {
@@ -149,22 +152,34 @@ pub fn closest_miss(clip: Clip, request: Request, sound: Sound) -> Miss? {
   claim if result is some(miss) { has_fewest_blockers(clip, request, sound, miss) }
   claim if result is none { not has_window(clip, request) }
 
-  shortfalls = clearance.uncleared_layers(clip, request, sound)
-    .map(layer => (layer, days_short(layer, request)))
+  by_layer = clip.layers.map(layer => aired_shortfalls(layer, request, sound))
   prove every candidate: Span {
-    shortfalls.filter(((layer, _)) => layer.is_within(candidate)).size
+    by_layer.count(found => is_short_within(found, candidate))
       == blocker_count(clip, request, sound, candidate)
   } by {
-    uncleared_layers_are_counted(clip, request, sound, candidate)
-    pairs_are_counted(shortfalls, clearance.uncleared_layers(clip, request, sound), candidate)
+    shortfalls_are_counted(by_layer, clip.layers, request, sound, candidate)
   }
 
-  window = try logged_windows(clip, request).min_by(candidate => {
-    inside = shortfalls.filter(((layer, _)) => layer.is_within(candidate))
-    (inside.size, inside.sum(((_, days)) => days))
-  })
+  window = try logged_windows(clip, request).min_by(
+    candidate => (
+      by_layer.count(found => is_short_within(found, candidate)),
+      by_layer.sum(found => shortfalls.days_within(found, request, candidate)),
+    )
+  )
 
   Miss { window, sound, blockers: blockers(clip, request, sound, window) }
+}
+
+fn aired_shortfalls(layer: Layer, request: Request, sound: Sound) -> List<Shortfall> {
+  claim every window: Span {
+    is_short_within(result, window) == blocks(layer, request, sound, window)
+  }
+
+  if layer.is_aired(sound) { shortfalls.find(layer, request) } else { [] }
+}
+
+fn is_short_within(found: [Shortfall], window: Span) -> Bool {
+  found.any(it => it.span.overlaps(window))
 }
 
 fn logged_windows(clip: Clip, request: Request) -> List<Span> {
@@ -183,7 +198,7 @@ fn logged_windows(clip: Clip, request: Request) -> List<Span> {
   windows
 }
 
-// How much permission a layer lacks, counting a day once for each country and outlet.
-pub fn days_short(layer: Layer, request: Request) -> Int {
-  rights.missing(layer.agreements, request.showings).sum(gap => gap.days.count())
+// How much permission its blockers lack in its window.
+pub fn Miss.days_short(self, request: Request) -> Int {
+  @blockers.sum(layer => shortfalls.days_within(shortfalls.find(layer, request), request, @window))
 }

@@ -30,7 +30,7 @@ test "between two single blockers, the one that lacks fewer days is named" {
   sample = clip(40, [unlicensed(:footage, 0, 20), nearly])
   expect closest_miss(sample, request(20), :kept)
     == Miss { window: span(20, 40), sound: :kept, blockers: [nearly] }
-  expect days_short(nearly, request(20)) == 1
+  expect closest_miss(sample, request(20), :kept)?.days_short(request(20)) == 1
 }
 
 test "one blocker that lacks every day beats two that each lack one" {
@@ -64,20 +64,26 @@ test "a miss is muted if that saves a permission, and not if it only saves days"
 fn model_miss(sample: Clip, wanted: Request, sound: Sound) -> (Int, Int, Int, List<Text>)? {
   var costs = List<(Int, Int, Int, List<Text>)>()
   for from in 0..=sample.length - wanted.seconds {
-    var days_missing = Map<Text, Int>(), logged = Set<Int>()
+    var days_missing = Map<Text, Set<Int>>(), logged = Set<Int>()
     for second in from..from + wanted.seconds {
       for layer in sample.layers {
         if not layer.spans.any(it => it.from <= second < it.to) { continue }
         if sound == :muted and layer.kind is :music | :voice | :ambience { continue }
         if layer.kind == :footage { logged.add(second) }
-        lacking = samples.references_by_day(layer, wanted).count(it => it.is_empty())
-        if lacking > 0 { days_missing[layer.title] = lacking }
+        for day, references in samples.references_by_day(layer, wanted, second) {
+          if references.is_empty() { days_missing.get_or_insert(layer.title, Set<Int>()).add(day) }
+        }
       }
     }
 
     if logged.size == wanted.seconds {
       costs.push(
-        (days_missing.size, days_missing.values().sum(), from, days_missing.keys().sorted())
+        (
+          days_missing.size,
+          days_missing.values().sum(it => it.size),
+          from,
+          days_missing.keys().sorted(),
+        )
       )
     }
   }
@@ -87,7 +93,7 @@ fn model_miss(sample: Clip, wanted: Request, sound: Sound) -> (Int, Int, Int, Li
 
 fn summary(miss: Miss, wanted: Request) -> (Int, Int, Int, List<Text>) {
   titles = miss.blockers.map(it => it.title).sorted()
-  (titles.size, miss.blockers.sum(it => days_short(it, wanted)), miss.window.from, titles)
+  (titles.size, miss.days_short(wanted), miss.window.from, titles)
 }
 
 type Wanted = Size where 1 <= it <= 12

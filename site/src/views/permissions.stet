@@ -27,7 +27,7 @@ pub view Permissions(clip: Clip, request: Request, trim: Trim) {
       on.select={@chosen = value}
     >
       view label(title) {
-        if clearance.uncleared_layers(clip, request, :kept).any(layer => layer.title == title) {
+        if clip.layers.any(it => it.title == title and not clearance.uncleared_spans(it, request).is_empty()) {
           <span class="lacking" role="img" aria-label="Not cleared:">
             <Icon name={icons.circle_alert}/>
           </span>
