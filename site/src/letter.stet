@@ -1,13 +1,16 @@
 // A letter that asks for just the permission that's missing.
 import ./rules/clearance { Request }
 import ./rules/clips { Clip, Layer }
-import ./rules/rights
+import ./rules/shortfalls
+import ./rules/spans { Span }
 import ./wording
 
-pub fn write(clip: Clip, layer: Layer, request: Request) -> Text {
-  lacking = wording.showings(rights.missing(layer.agreements, request.showings))
-  times = wording.series(layer.spans.map(wording.span))
-  on_record = layer.agreements.map(it => "{it.reference} ({it.licensor})")
+pub fn write(clip: Clip, layer: Layer, request: Request, window: Span) -> Text {
+  lacking = wording.showings(shortfalls.missing(layer, request, window))
+  times = wording.times(layer.spans_within(window))
+  on_record = (layer.agreements + layer.signed().map(it => it.terms)).map(
+    it => "{it.reference} ({it.licensor})"
+  )
   """
     Hello,
 

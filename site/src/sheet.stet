@@ -20,7 +20,9 @@ pub fn write(entries: [(Clip?, Cut)], request: Request) -> Text {
       continue
     }
 
-    for layer in cut.material(clip) { out.write_row((copy about) + layer_cells(layer, request)) }
+    for layer in cut.material(clip) {
+      out.write_row((copy about) + layer_cells(layer, cut, request))
+    }
 
     if not clip.has_footage_throughout(cut.span) {
       out.write_row(about + ["Unlogged seconds", "", "No permission is on record."])
@@ -47,10 +49,10 @@ fn cut_cells(source: Clip?, cut: Cut, request: Request) -> List<Text> {
 // A spreadsheet would read 0:14 as fourteen minutes.
 fn with_hours(second: Int) -> Text { "00:{wording.timecode(second).pad_start(5, fill: '0')}" }
 
-fn layer_cells(layer: Layer, request: Request) -> List<Text> {
+fn layer_cells(layer: Layer, cut: Cut, request: Request) -> List<Text> {
   [
     layer.title,
     rights.relied_on(layer.agreements, request.showings).map(it => it.reference).join(" "),
-    wording.shortfall(layer, request).join(" "),
+    wording.shortfall(layer, request, cut.span).join(" "),
   ]
 }

@@ -1,7 +1,7 @@
 // How a clip's handles and sound are set, and the name that this has in a link.
 import widgets/range_slider { Range }
 import ./archive/archive
-import ./rules/clips { Clip, Sound }
+import ./rules/clips { Clip, Layer, Sound }
 import ./rules/cuts { Cut }
 import ./rules/spans { Span }
 
@@ -13,6 +13,13 @@ pub fn of_cut(cut: Cut) -> Trim {
 }
 
 pub fn Trim.span(self) -> Span? { Span.between(@range.low, @range.high) }
+
+// The seconds that a layer's permissions go by: the trim's, or the whole clip's if the layer isn't
+// in the trim. Muting makes no difference.
+pub fn Trim.window_for(self, clip: Clip, layer: Layer) -> Span {
+  if @span() is some(span) and layer.is_within(span) { return span }
+  Span { from: 0, to: clip.length }
+}
 
 // Gives a name such as "14_46_muted_bergen". The clip comes last, so that a link that's cut off
 // can't open another cut.

@@ -5,11 +5,14 @@ import ./rules/clips { Clip, Layer }
 import ./rules/cuts { Cut }
 import ./rules/days { Days }
 import ./rules/rights { Country, Outlet, Showing }
+import ./rules/shortfalls
 import ./rules/spans { Span }
 
 pub fn timecode(second: Int) -> Text { "{second / 60}:{(second % 60).zero_pad(2)}" }
 
 pub fn span(seconds: Span) -> Text { "{timecode(seconds.from)}–{timecode(seconds.to)}" }
+
+pub fn times(list: [Span]) -> Text { series(list.map(span)) }
 
 pub fn seconds(count: Int) -> Text { count.with_noun("second", "seconds") }
 
@@ -64,11 +67,14 @@ fn phrase(bundle: Bundle, places: Str) -> Text {
   "{outlet_names(bundle.outlets)} in {places} {period(bundle.days)}"
 }
 
-// A sentence for each permission that a layer lacks.
-pub fn shortfall(layer: Layer, request: Request) -> List<Text> {
-  if layer.agreements.is_empty() { return ["No permission is on record."] }
+// A sentence for each permission that a layer lacks in a window that it's in.
+pub fn shortfall(layer: Layer, request: Request, window: Span) -> List<Text> {
+  if layer.agreements.is_empty() and layer.signed().is_empty() {
+    return ["No permission is on record."]
+  }
+
   asked = Set.of(request.showings.map(it => it.country)).size
-  bundles(rights.missing(layer.agreements, request.showings)).map(bundle => {
+  bundles(shortfalls.missing(layer, request, window)).map(bundle => {
     places = if bundle.countries.size == asked and asked > 2 {
       "all {asked} countries"
     } else {
@@ -78,4 +84,11 @@ pub fn shortfall(layer: Layer, request: Request) -> List<Text> {
     opening = if bundle.days.count() == 1 { "One day short:" } else { "Not cleared for" }
     "{opening} {phrase(bundle, places)}."
   })
+}
+
+// Why a layer blocks a window, and which agreements for it are still to be signed.
+pub fn blocking(layer: Layer, request: Request, window: Span) -> Text {
+  lacking = shortfall(layer, request, window).join(" ")
+  unsigned = layer.recorded.filter(it => not it.is_signed).map(it => it.terms.reference)
+  if unsigned.is_empty() { lacking } else { "{lacking} Awaiting signature: {series(unsigned)}." }
 }

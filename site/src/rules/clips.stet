@@ -37,6 +37,8 @@ pub spec fn Layer.permits(self, second: Int, country: Country, outlet: Outlet, d
     or any it in @recorded { it.permits(second, country, outlet, day) }
 }
 
+pub fn Layer.signed(self) -> List<Recorded> { @recorded.filter(it => it.is_signed) }
+
 pub fn Layer.agreements_at(self, second: Int) -> List<Agreement> {
   claim every country: Country {
     every outlet: Outlet {
@@ -95,6 +97,14 @@ pub fn Layer.is_within(self, window: Span) -> Bool {
   }
 
   false
+}
+
+pub fn Layer.spans_within(self, window: Span) -> List<Span> {
+  claim every second: Int {
+    result.any(span => span.has(second)) == (@is_at(second) and window.has(second))
+  }
+
+  @spans.filter_map(span => span.shared_with(window))
 }
 
 // Whether the audience gets it.

@@ -18,6 +18,14 @@ pub fn Span.overlaps(self, other: Span) -> Bool {
   @has(first_shared) and other.has(first_shared)
 }
 
+pub fn Span.shared_with(self, other: Span) -> Span? {
+  claim every second: Int {
+    (result is some(shared) and shared.has(second)) == (@has(second) and other.has(second))
+  }
+
+  Span.between(max(@from, other.from), min(@to, other.to))
+}
+
 pub fn Span.length(self) -> Size {
   // Other claims measure with this, so it's tied to the seconds that are really in the span.
   claim @has(@from + result - 1) and not @has(@from + result)

@@ -79,20 +79,21 @@ view Outcome(clip: Clip, verdict: Verdict, request: Request) {
     :if_muted(span) => <Blockers
       layers={verdicts.blockers(clip, request, :kept, span)}
       request={request}
+      window={span}
     />
-    :blocked(miss) => <Blockers layers={miss.blockers} request={request}/>
+    :blocked(miss) => <Blockers layers={miss.blockers} request={request} window={miss.window}/>
     else => {}
   }
 }
 
-pub view Blockers(layers: [Layer], request: Request) {
+pub view Blockers(layers: [Layer], request: Request, window: Span) {
   <ul class="blockers">
     for layer in layers {
       <li>
         <KindIcon layer={layer}/>
         <span>
           <b>{layer.title}</b>
-          " ({layer.kind.label.lower_ascii()}). {wording.shortfall(layer, request).join(" ")}"
+          " ({layer.kind.label.lower_ascii()}). {wording.blocking(layer, request, window)}"
         </span>
       </li>
     }

@@ -71,7 +71,7 @@ view Judgment(clip: Clip, request: Request, cut: Cut) {
     :blocked => <h2 class="blocked">"Not cleared"</h2>
   }
   if cut.fitness(clip, request) == :blocked {
-    <Causes layers={verdicts.blockers(clip, request, cut.sound, cut.span)} request={request}/>
+    <Causes layers={verdicts.blockers(clip, request, cut.sound, cut.span)} request={request} window={cut.span}/>
   } else {
     <p>
       "Everything in these seconds is permitted for every country, outlet and day you asked for."
@@ -83,9 +83,9 @@ view Judgment(clip: Clip, request: Request, cut: Cut) {
 }
 
 // There's room beside the monitor to explain one blocker. Several are only named.
-view Causes(layers: [Layer], request: Request) {
+view Causes(layers: [Layer], request: Request, window: Span) {
   if layers.size <= 1 {
-    <Blockers layers={layers} request={request}/>
+    <Blockers layers={layers} request={request} window={window}/>
   } else {
     <p>
       <b>{wording.series(layers.map(layer => layer.title))}</b>

@@ -8,6 +8,7 @@ import ../letter
 import ../rules/clearance { Request }
 import ../rules/clips { Clip, Layer }
 import ../rules/rights { Agreement }
+import ../rules/spans { Span }
 import ../rules/verdicts
 import ../trims { Trim }
 import ../wording
@@ -27,7 +28,8 @@ pub view Permissions(clip: Clip, request: Request, trim: Trim) {
       on.select={@chosen = value}
     >
       view label(title) {
-        if clip.layers.any(it => it.title == title and not clearance.uncleared_spans(it, request).is_empty()) {
+        layer = clip.layers.first_where(it => it.title == title) else return
+        if clearance.is_uncleared_within(layer, request, trim.window_for(clip, layer)) {
           <span class="lacking" role="img" aria-label="Not cleared:">
             <Icon name={icons.circle_alert}/>
           </span>
@@ -41,7 +43,12 @@ pub view Permissions(clip: Clip, request: Request, trim: Trim) {
     </tabs.Tabs>
     <tabs.Panel id="layers" class="paperwork">
       for layer in clip.layers if layer.title == @chosen {
-        <Paperwork clip={clip} layer={layer} request={request}/>
+        <Paperwork
+          clip={clip}
+          layer={layer}
+          request={request}
+          window={trim.window_for(clip, layer)}
+        />
       }
     </tabs.Panel>
   </section>
@@ -54,16 +61,21 @@ fn first_to_show(clip: Clip, request: Request, trim: Trim) -> Text {
   (blockers + clip.layers).first()?.title else ""
 }
 
-view Paperwork(clip: Clip, layer: Layer, request: Request) {
-  live lacking = wording.shortfall(layer, request)
+view Paperwork(clip: Clip, layer: Layer, request: Request, window: Span) {
+  live is_lacking = clearance.is_uncleared_within(layer, request, window)
 
   <header>
     <p class="standing">
       <b>"{layer.kind.label}. "</b>
-      if @lacking.is_empty() { "Permitted for every country, outlet and day you asked for." }
-      {@lacking.join(" ")}
+      if @is_lacking {
+        {wording.blocking(layer, request, window)}
+      } else {
+        "Permitted for every country, outlet and day you asked for."
+      }
     </p>
-    if not @lacking.is_empty() { <AskButton letter={letter.write(clip, layer, request)}/> }
+    if @is_lacking {
+      <AskButton letter={letter.write(clip, layer, request, window)}/>
+    }
   </header>
   <Calendar agreements={layer.agreements} request={request}/>
   if not layer.agreements.is_empty() { <Agreements agreements={layer.agreements}/> }

@@ -46,7 +46,7 @@ test "the letter asks for just what's missing, and isn't offered if nothing is" 
   expect tab.copied() == """
     Hello,
 
-    We would like to use “Chase boat camera”, which is at 0:14–0:34 in our archive clip “Regatta past the old town”.
+    We would like to use “Chase boat camera”, which is at 0:14–0:20 in our archive clip “Regatta past the old town”.
 
     We need permission for:
     - television and streaming in Norway and Sweden on 29 Feb 2028
@@ -82,4 +82,17 @@ test "the letter asks for each of several gaps" {
   copied = tab.copied() else panic("nothing was copied")
   expect copied.lines().filter(line => line.starts_with("- "))
     == ["- streaming in Norway on 1 Sep 2027", "- cinema in Norway from 1 Mar 2027 to 29 Feb 2028"]
+}
+
+test "the letter names the material's seconds in the cut, muted or not, or else all of them" {
+  (trim, times) = each(
+    ("10_30_kept", "0:10–0:18 and 0:26–0:30"),
+    ("17_26_muted", "0:17–0:18"),
+    ("18_26_kept", "0:00–0:18 and 0:26–0:44"),
+    ("5_5_kept", "0:00–0:18 and 0:26–0:44"),
+  )
+  tab = open_tab("/?page={trim}_alesund")
+  tab.click(css("[role=tab]", text: "Unnamed announcer"))
+  tab.click("Draft a request")
+  expect tab.has_text(css(".letter"), "which is at {times} in our archive")
 }
