@@ -3,7 +3,6 @@ import csv
 import ./rules/clearance { Request }
 import ./rules/clips { Clip, Layer }
 import ./rules/cuts { Cut }
-import ./rules/rights
 import ./wording
 
 const headings: List<Text> = [
@@ -50,9 +49,10 @@ fn cut_cells(source: Clip?, cut: Cut, request: Request) -> List<Text> {
 fn with_hours(second: Int) -> Text { "00:{wording.timecode(second).pad_start(5, fill: '0')}" }
 
 fn layer_cells(layer: Layer, cut: Cut, request: Request) -> List<Text> {
-  [
-    layer.title,
-    rights.relied_on(layer.agreements, request.showings).map(it => it.reference).join(" "),
-    wording.shortfall(layer, request, cut.span).join(" "),
-  ]
+  cited = cut.cited(layer, request)
+
+  // The rights department wouldn't find a recorded one in the archive.
+  references = cited.agreements.map(it => it.reference)
+    + cited.recorded.map(it => "{it.terms.reference} (recorded here)")
+  [layer.title, references.join(" "), wording.shortfall(layer, request, cut.span).join(" ")]
 }

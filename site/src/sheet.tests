@@ -56,10 +56,7 @@ test "a drawn cut's sheet agrees with a day-by-day model" (
   b: Second,
   sound: Sound,
 ) {
-  (clip, request) = (
-    samples.drawn_clip(layers.map(it => samples.DrawnLayer { ..it, records: [] })),
-    samples.wide_request(5),
-  )
+  (clip, request) = (samples.drawn_clip(layers), samples.wide_request(5))
   (from, to) = (min(a, b), max(a, b) + 1)
 
   // Each row has its material, the agreements that it cites, and whether anything is missing.
@@ -67,12 +64,16 @@ test "a drawn cut's sheet agrees with a day-by-day model" (
   for layer in clip.layers {
     (start, end) = (max(from, layer.spans[0].from), min(to, layer.spans[0].to))
     if start >= end or sound == :muted and layer.kind is :music | :voice | :ambience { continue }
+
+    var by_day = List<List<Text>>()
     for second in start..end {
       if layer.kind == :footage { logged.add(second) }
+      by_day += samples.references_by_day(layer, request, second)
     }
 
-    by_day = samples.references_by_day(layer, request, start)
-    cited = layer.agreements.map(it => it.reference).filter(it => by_day.any(day => day.has(it)))
+    on_file = layer.agreements.map(it => (it.reference, ""))
+      + layer.recorded.map(it => (it.terms.reference, " (recorded here)"))
+    cited = on_file.filter(it => by_day.any(day => day.has(it.0))).map(it => "{it.0}{it.1}")
     expected.push((layer.title, cited.join(" "), by_day.any(day => day.is_empty())))
   }
 
@@ -98,4 +99,18 @@ test "however far a cut runs past its clip, it lists the same material as if it 
     .map(line => line.replace("Cleared|", "NOT CLEARED|"))
   expect lines(clip.id, from, far, "/")
     == material + ["NOT CLEARED|Unlogged seconds||No permission is on record."]
+}
+
+test "a recorded agreement isn't cited for seconds of the cut that its material isn't in" {
+  voice = Layer {
+    ..samples.licensed(:voice, 0, 2),
+    spans: [span(0, 2), span(6, 9)],
+    recorded: [samples.signed(2, 9, first: 1), samples.signed(1, 2, first: 2)],
+  }
+
+  clip = samples.clip(9, [samples.licensed(:footage, 0, 9), voice])
+  (to, cited) =
+    each((6, "A-0 A-2 (recorded here)"), (7, "A-0 A-1 (recorded here) A-2 (recorded here)"))
+  cut = Cut { clip_id: clip.id, span: span(0, to), sound: :kept }
+  expect csv.rows(write([(clip, cut)], samples.request(1)), ',')[2][7] == cited
 }

@@ -107,6 +107,11 @@ pub fn Layer.spans_within(self, window: Span) -> List<Span> {
   @spans.filter_map(span => span.shared_with(window))
 }
 
+// The signed agreements that are for some of its seconds in a window, oldest first.
+pub fn Layer.signed_within(self, window: Span) -> List<Recorded> {
+  @signed().filter(it => it.span.shared_with(window) is some(shared) and @is_within(shared))
+}
+
 // Whether the audience gets it.
 pub fn Layer.is_aired(self, sound: Sound) -> Bool { sound == :kept or @kind.is_seen }
 

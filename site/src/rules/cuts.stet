@@ -1,6 +1,7 @@
 // A piece of a clip that the producer has picked.
 import ./clearance { Request, may_air_all }
-import ./clips { Clip, Layer, Sound }
+import ./clips { Clip, Layer, Recorded, Sound }
+import ./rights
 import ./spans { Span }
 import ./verdicts { Verdict }
 
@@ -37,6 +38,31 @@ pub fn Cut.material(self, clip: Clip) -> List<Layer> {
   }
 
   clip.layers.filter(layer => layer.is_aired(@sound) and layer.is_within(@span))
+}
+
+// A piece of the cut's material, with only the agreements that the sheet cites for it.
+pub fn Cut.cited(self, layer: Layer, request: Request) -> Layer {
+  claim result == Layer {
+    ..layer,
+    agreements: rights.relied_on(layer.agreements, request.showings),
+    recorded: result.recorded,
+  }
+
+  claim every it: Recorded {
+    result.recorded.has(it) == (layer.recorded.has(it) and any second in @span.from..@span.to {
+      layer.is_at(second) and any showing in request.showings {
+        any day in showing.days.first..=showing.days.last {
+          it.permits(second, showing.country, showing.outlet, day)
+        }
+      }
+    })
+  }
+
+  Layer {
+    ..layer,
+    agreements: rights.relied_on(layer.agreements, request.showings),
+    recorded: layer.signed_within(@span).filter(it => it.terms.permits_some(request.showings)),
+  }
 }
 
 pub type Fitness = usable | short | blocked

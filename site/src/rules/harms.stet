@@ -1,6 +1,7 @@
 // What would get a broadcaster into trouble, said without reference to how clearance is defined.
 import ./clearance { Request }
 import ./clips { Clip, Layer, Sound }
+import ./cuts { Cut }
 import ./rights { Showing }
 import ./shortlist { Finding }
 import ./spans { Span }
@@ -124,6 +125,14 @@ pub proof fn a_muted_miss_blames_no_sound(clip: Clip, request: Request) {
   claim if verdicts.judge(clip, request) is :blocked(miss) and miss.sound == :muted {
     every layer in miss.blockers { layer.kind is :footage | :artwork | :performance }
   }
+}
+
+// The rights department, who look up only what the sheet lists, find a cleared cut cleared.
+pub proof fn the_sheet_is_enough_to_clear_a_cut(clip: Clip, request: Request, cut: Cut) {
+  require cut.is_cleared(clip, request)
+
+  spec listed = cut.material(clip).map(layer => cut.cited(layer, request))
+  claim cut.is_cleared(Clip { ..clip, layers: listed }, request)
 }
 
 proof fn offered_only_if_permitted(clip: Clip, request: Request, layer: Layer) {

@@ -80,6 +80,16 @@ pub fn Agreement.part_of(self, showing: Showing) -> Days? {
   if @applies_to(showing) and first <= last { Days { first, last } } else { none }
 }
 
+pub fn Agreement.permits_some(self, wanted: [Showing]) -> Bool {
+  claim result == any showing in wanted {
+    any day in showing.days.first..=showing.days.last {
+      @permits(showing.country, showing.outlet, day)
+    }
+  }
+
+  wanted.any(showing => @part_of(showing) is not none)
+}
+
 // The agreements that a clearance sheet cites: those that permit some of what's wanted.
 pub fn relied_on(agreements: [Agreement], wanted: [Showing]) -> List<Agreement> {
   claim every agreement: Agreement {
@@ -99,7 +109,7 @@ pub fn relied_on(agreements: [Agreement], wanted: [Showing]) -> List<Agreement> 
     }
   }
 
-  agreements.filter(agreement => wanted.any(showing => agreement.part_of(showing) is not none))
+  agreements.filter(agreement => agreement.permits_some(wanted))
 }
 
 // The days of a showing that no agreement permits.
