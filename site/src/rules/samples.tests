@@ -1,8 +1,11 @@
 // Short ways for the rules' tests to write their data. Days are plain numbers here.
+import time { Date }
 import ./clearance { Request }
 import ./clips { Clip, Kind, Layer, Length, Recorded }
 import ./spans { Span }
 import ./days { Days }
+import ./drafts { Draft }
+import ./search { Dates }
 import ./rights { Agreement, Country, Outlet, Showing }
 
 pub fn showing(country: Country, outlet: Outlet, first: u8, last: u8) -> Showing {
@@ -39,6 +42,20 @@ pub fn signed(from: Size, to: Size, first: u8 = 0, last: u8 = 50) -> Recorded {
   Recorded {
     terms: agreement([:norway], [:tv], first, last),
     span: span(from, to),
+    is_signed: true,
+  }
+}
+
+// Signed, and for Norwegian television from day 0 to day 50.
+pub fn draft(reference: Str, from: Int, to: Int) -> Draft {
+  Draft {
+    reference,
+    licensor: "Someone",
+    countries: [:norway],
+    outlets: [:tv],
+    dates: Dates { first: Date.from_day_number(0), last: Date.from_day_number(50) },
+    from: "{from}",
+    to: "{to}",
     is_signed: true,
   }
 }
