@@ -17,7 +17,13 @@ pub type Sound = kept | muted
 // An agreement that the producer has recorded. Unlike the archive's, it's for just some seconds.
 pub data Recorded { terms: Agreement, span: Span, is_signed: Bool }
 
-pub spec fn Recorded.permits(self, second: Int, country: Country, outlet: Outlet, day: Int) -> Bool {
+pub spec fn Recorded.permits(
+  self,
+  second: Int,
+  country: Country,
+  outlet: Outlet,
+  day: Int,
+) -> Bool {
   @is_signed and @span.from <= second < @span.to and @terms.permits(country, outlet, day)
 }
 

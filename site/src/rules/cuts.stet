@@ -49,13 +49,14 @@ pub fn Cut.cited(self, layer: Layer, request: Request) -> Layer {
   }
 
   claim every it: Recorded {
-    result.recorded.has(it) == (layer.recorded.has(it) and any second in @span.from..@span.to {
-      layer.is_at(second) and any showing in request.showings {
-        any day in showing.days.first..=showing.days.last {
-          it.permits(second, showing.country, showing.outlet, day)
+    result.recorded.has(it)
+      == (layer.recorded.has(it) and any second in @span.from..@span.to {
+        layer.is_at(second) and any showing in request.showings {
+          any day in showing.days.first..=showing.days.last {
+            it.permits(second, showing.country, showing.outlet, day)
+          }
         }
-      }
-    })
+      })
   }
 
   Layer {

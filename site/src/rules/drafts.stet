@@ -30,6 +30,7 @@ pub table Refusal  | reason: Str {
   backward_span    | "The span has to end after it starts."
   outside_clip     | "The span can’t run past the end of the clip."
   outside_material | "None of this material is in that span."
+  out_of_date      | "This agreement has changed or gone since you opened it. Cancel to see."
 }
 
 // Reads "1:04", or "64".

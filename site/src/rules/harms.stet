@@ -2,6 +2,7 @@
 import ./clearance { Request }
 import ./clips { Clip, Layer, Sound }
 import ./cuts { Cut }
+import ./register { Register }
 import ./rights { Showing }
 import ./shortlist { Finding }
 import ./spans { Span }
@@ -42,7 +43,9 @@ pub proof fn nothing_is_offered_across_a_lapse(
 
   claim not is_offered(clip, request, layer)
 
-  prove every second: Int { not layer.permits(second, showing.country, showing.outlet, day) }
+  prove every second: Int {
+    not layer.permits(second, showing.country, showing.outlet, day)
+  }
 
   offered_only_if_permitted(clip, request, layer)
 }
@@ -125,6 +128,58 @@ pub proof fn a_muted_miss_blames_no_sound(clip: Clip, request: Request) {
   claim if verdicts.judge(clip, request) is :blocked(miss) and miss.sound == :muted {
     every layer in miss.blockers { layer.kind is :footage | :artwork | :performance }
   }
+}
+
+// Whatever is recorded, a cleared second has real paper for each country, outlet and day.
+pub proof fn a_record_clears_only_what_was_signed_for(
+  clip: Clip,
+  kept: Register,
+  request: Request,
+  sound: Sound,
+  cut: Span,
+  layer: Layer,
+  second: Int,
+  showing: Showing,
+  day: Int,
+) {
+  require clearance.is_cleared(kept.attach(clip), request, sound, cut)
+  require clip.layers.has(layer) and layer.is_aired(sound) and layer.is_at(second)
+  require cut.has(second) and request.showings.has(showing) and showing.days.has(day)
+  claim rights.is_permitted(layer.agreements, showing.country, showing.outlet, day)
+    or any it in kept.entries {
+      it.recorded.is_signed
+        and (it.clip_id, it.material) == (clip.id, layer.title)
+        and it.recorded.span.from <= second < it.recorded.span.to
+        and it.recorded.terms.countries.has(showing.country)
+        and it.recorded.terms.outlets.has(showing.outlet)
+        and it.recorded.terms.term.first <= day <= it.recorded.terms.term.last
+    }
+}
+
+pub proof fn recording_blocks_nothing(
+  clip: Clip,
+  before: Register,
+  after: Register,
+  request: Request,
+  sound: Sound,
+  cut: Span,
+) {
+  require every it in before.entries { after.entries.has(it) }
+  require clearance.is_cleared(before.attach(clip), request, sound, cut)
+  claim clearance.is_cleared(after.attach(clip), request, sound, cut)
+}
+
+// Every answer is worked out from the clips, and these are just as they'd have been without it.
+pub proof fn removing_leaves_no_trace(
+  clip: Clip,
+  kept: Register,
+  never_had: Register,
+  place: Size,
+) {
+  require place < kept.entries.size
+  require never_had.entries == kept.entries[..place] + kept.entries[place + 1..]
+  require not never_had.entries.has(kept.entries[place])
+  claim kept.without(kept.entries[place]).attach(clip) == never_had.attach(clip)
 }
 
 // The rights department, who look up only what the sheet lists, find a cleared cut cleared.

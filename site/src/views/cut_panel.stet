@@ -71,7 +71,11 @@ view Judgment(clip: Clip, request: Request, cut: Cut) {
     :blocked => <h2 class="blocked">"Not cleared"</h2>
   }
   if cut.fitness(clip, request) == :blocked {
-    <Causes layers={verdicts.blockers(clip, request, cut.sound, cut.span)} request={request} window={cut.span}/>
+    <Causes
+      layers={verdicts.blockers(clip, request, cut.sound, cut.span)}
+      request={request}
+      window={cut.span}
+    />
   } else {
     <p>
       "Everything in these seconds is permitted for every country, outlet and day you asked for."
