@@ -1,6 +1,7 @@
 import icons { Icon }
 import widgets/toasts
 import widgets/tooltips
+import ./agreement_list
 import ./cut_list
 import ./desk
 import ./trims
@@ -39,7 +40,7 @@ view Page() {
 }
 
 view Screen() {
-  live opened = trims.read_page(desk.page)
+  live opened = trims.read_page(desk.page, agreement_list.clips)
 
   if desk.status is :unfinished(problem) {
     <header class="lead" role="status">

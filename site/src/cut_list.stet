@@ -2,7 +2,7 @@
 import json { Json }
 import storage
 import widgets/toasts
-import ./archive/archive
+import ./agreement_list
 import ./rules/clips { Clip }
 import ./rules/cuts { Cut }
 
@@ -23,7 +23,8 @@ pub live is_unreadable = @saved.is_unreadable or (@saved.found is none and @earl
 live kept: List<Cut> = if @is_unreadable { [] } else { @saved.value.cuts }
 
 // A cut has no clip if that has left the archive.
-pub live entries: List<(Clip?, Cut)> = @kept.map(cut => (archive.find(cut.clip_id), cut))
+pub live entries: List<(Clip?, Cut)> =
+  @kept.map(cut => (agreement_list.find_clip(cut.clip_id), cut))
 
 pub fn has(cut: Cut) -> Bool { @kept.has(cut) }
 

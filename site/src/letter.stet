@@ -1,6 +1,8 @@
-// A letter that asks for just the permission that's missing.
+// A letter that asks for just the permission that's missing, and the answer that it hopes for.
 import ./rules/clearance { Request }
 import ./rules/clips { Clip, Layer }
+import ./rules/drafts { Draft }
+import ./rules/search { Dates }
 import ./rules/shortfalls
 import ./rules/spans { Span }
 import ./wording
@@ -23,4 +25,13 @@ pub fn write(clip: Clip, layer: Layer, request: Request, window: Span) -> Text {
 
     Could you grant this, or tell us who can?
     """
+}
+
+// An unsigned agreement for the letter's seconds, and for the first thing that it asks for.
+pub fn expected_answer(layer: Layer, request: Request, window: Span) -> Draft {
+  edges = layer.spans_within(window).flat_map(span => [span.from, span.to])
+  (some(from), some(to)) = (edges.min(), edges.max()) else panic("the layer is in its window")
+  blank = Draft { from: wording.timecode(from), to: wording.timecode(to) }
+  asked = wording.bundles(shortfalls.missing(layer, request, window)).first() else return blank
+  Draft { ..blank, countries: asked.countries, outlets: asked.outlets, dates: Dates.of(asked.days) }
 }

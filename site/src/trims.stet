@@ -1,6 +1,5 @@
 // How a clip's handles and sound are set, and the name that this has in a link.
 import widgets/range_slider { Range }
-import ./archive/archive
 import ./rules/clips { Clip, Layer, Sound }
 import ./rules/cuts { Cut }
 import ./rules/spans { Span }
@@ -28,10 +27,11 @@ pub fn write_page(clip: Clip, trim: Trim) -> Text {
 }
 
 // A clip's id by itself has no trim.
-pub fn read_page(page: Str) -> (Clip, Trim?)? {
-  if archive.find(page) is some(clip) { return (clip, none) }
+pub fn read_page(page: Str, archive: [Clip]) -> (Clip, Trim?)? {
+  if archive.first_where(it => it.id == page) is some(clip) { return (clip, none) }
   [from, to, sound, id] = page.split('_').list() else return none
-  (clip, low, high) = (try archive.find(id), try from.to_int(), try to.to_int())
+  clip = try archive.first_where(it => it.id == id)
+  (low, high) = (try from.to_int(), try to.to_int())
   if not (0 <= low <= high <= clip.length) { return none }
   (clip, Trim { range: Range { low, high }, sound: try Sound.from_name(sound) })
 }

@@ -40,11 +40,11 @@ pub fn country_names(countries: [Country]) -> Text { series(countries.map(it => 
 pub fn outlet_names(outlets: [Outlet]) -> Text { series(outlets.map(it => Text(it.noun))) }
 
 // Each of these outlets, in each of these countries, on each of these days.
-data Bundle { outlets: List<Outlet>, countries: List<Country>, days: Days }
+pub data Bundle { outlets: List<Outlet>, countries: List<Country>, days: Days }
 
 // Outlets share a bundle only if their countries and days are the same, so that a bundle never
 // implies a showing that isn't in the list.
-fn bundles(list: [Showing]) -> List<Bundle> {
+pub fn bundles(list: [Showing]) -> List<Bundle> {
   var countries_for = Map<(Outlet, Days), List<Country>>()
   for it in list {
     countries_for.get_or_insert((it.outlet, it.days), []).push(it.country)

@@ -50,55 +50,59 @@ fn Register.attach_layer(self, clip_id: Str, layer: Layer) -> Layer {
   Layer { ..layer, recorded: own.map(it => it.recorded) }
 }
 
-pub fn Register.with_new(self, clip: Clip, layer: Layer, draft: Draft) -> Register {
-  claim succeeds == draft.read(clip, @attach_layer(clip.id, layer)) returns _
+pub fn Register.record(edit self, clip: Clip, layer: Layer, draft: Draft) {
+  spec attached = (old self).attach_layer(clip.id, layer)
+  claim succeeds == draft.read(clip, attached) returns _
+  claim if fails { identical(self, old self) }
   claim if succeeds {
-    draft.read(clip, @attach_layer(clip.id, layer)) returns recorded
-      and result.entries
-        == @entries
-          + [Entry { serial: @next_serial, clip_id: clip.id, material: layer.title, recorded }]
+    draft.read(clip, attached) returns recorded
+      and @entries
+        == old @entries
+          + [Entry { serial: old @next_serial, clip_id: clip.id, material: layer.title, recorded }]
   }
 
   recorded = draft.read(clip, @attach_layer(clip.id, layer))
-  entry = Entry { serial: @next_serial, clip_id: clip.id, material: layer.title, recorded }
-  Register { entries: @entries + [entry], next_serial: @next_serial + 1 }
+  @entries.push(Entry { serial: @next_serial, clip_id: clip.id, material: layer.title, recorded })
+  @next_serial += 1
 }
 
 // `entry` is as the form found it, so an edit can't undo what another tab has done since.
-pub fn Register.with_edit(self, entry: Entry, archive: [Clip], draft: Draft) -> Register {
+pub fn Register.amend(edit self, entry: Entry, archive: [Clip], draft: Draft) {
+  claim if fails { identical(self, old self) }
   claim if succeeds {
-    entry.source(archive) is some((clip, layer))
-      and draft.read(clip, @without(entry).attach_layer(clip.id, layer)) returns recorded
-      and @entries.has(entry)
-      and result.entries
-        == @entries.map(it => if it == entry { Entry { ..it, recorded } } else { it })
+    (old @entries).find(entry) is some(place)
+      and entry.source(archive) is some((clip, layer))
+      and draft.read(clip, (old self).without(entry).attach_layer(clip.id, layer)) returns recorded
+      and @entries.size == old @entries.size
+      and every i, it in old @entries {
+        @entries[i] == if i == place { Entry { ..entry, recorded } } else { it }
+      }
   }
 
-  if not @entries.has(entry) { fail Refusal.out_of_date }
+  place = @entries.find(entry) else fail Refusal.out_of_date
   (clip, layer) = entry.source(archive) else fail Refusal.out_of_date
   recorded = draft.read(clip, @without(entry).attach_layer(clip.id, layer))
-  Register {
-    ..self,
-    entries: @entries.map(it => if it == entry { Entry { ..it, recorded } } else { it }),
-  }
+  @entries[place] = Entry { ..entry, recorded }
 }
 
 pub fn Register.without(self, entry: Entry) -> Register {
   Register { ..self, entries: @entries.filter(it => it != entry) }
 }
 
-// This is none if its reference has been reused on its material.
-pub fn Register.with_restored(self, entry: Entry) -> Register? {
-  claim (result is none) == any it in @entries { it.clashes_with(entry) }
-  claim if result is some(restored) {
-    any place in 0..=@entries.size {
-      restored.entries == @entries[..place] + [entry] + @entries[place..]
+// Returns false if its reference has been reused on its material.
+pub fn Register.restore(edit self, entry: Entry) -> Bool {
+  claim result == not any it in old @entries { it.clashes_with(entry) }
+  claim if not result { identical(self, old self) }
+  claim if result {
+    any place in 0..=old @entries.size {
+      @entries == (old @entries)[..place] + [entry] + (old @entries)[place..]
     }
   }
 
-  if @entries.any(it => it.clashes_with(entry)) { return none }
+  if @entries.any(it => it.clashes_with(entry)) { return false }
   place = @entries.find_where(it => it.serial > entry.serial) else @entries.size
-  Register { ..self, entries: @entries[..place] + [entry] + @entries[place..] }
+  @entries.insert(place, entry)
+  true
 }
 
 fn Entry.clashes_with(self, other: Entry) -> Bool {

@@ -8,7 +8,7 @@ const both: List<Clip> = [first_clip, second_clip]
 fn with_references(references: [Str]) -> Register {
   var made = empty
   for it in references {
-    made = made.with_new(first_clip, first_clip.layers[1], draft(it, 0, 9))
+    made.record(first_clip, first_clip.layers[1], draft(it, 0, 9))
   }
 
   made
@@ -19,39 +19,41 @@ fn references(kept: Register) -> Text {
 }
 
 test "an agreement is for its own material in its own clip, and only there is its reference taken" {
-  one = with_references(["R-1"])
-  expect one.attach(first_clip).layers.map(it => it.recorded.size) == [0, 1]
-  expect one.attach(second_clip) == second_clip
+  var kept = with_references(["R-1"])
+  expect kept.attach(first_clip).layers.map(it => it.recorded.size) == [0, 1]
+  expect kept.attach(second_clip) == second_clip
   expect with_references(["R-1", "r-1"]) fails Refusal.taken_reference
-  three = one
-    .with_new(first_clip, first_clip.layers[0], draft("R-1", 0, 9))
-    .with_new(second_clip, second_clip.layers[1], draft("R-1", 0, 9))
-  expect references(three) == "R-1 R-1 R-1"
+  kept.record(first_clip, first_clip.layers[0], draft("R-1", 0, 9))
+  kept.record(second_clip, second_clip.layers[1], draft("R-1", 0, 9))
+  expect references(kept) == "R-1 R-1 R-1"
 }
 
 test "an edit keeps its place, and may keep its reference but not take another's" {
-  before = with_references(["R-1", "R-2", "R-3"])
-  middle = before.entries[1]
-  expect references(before.with_edit(middle, both, draft("r-2", 0, 4))) == "R-1 r-2 R-3"
-  expect before.with_edit(middle, both, draft("r-3", 0, 4)) fails Refusal.taken_reference
-  expect before.with_edit(middle, both, draft("R-2", 0, 10)) fails Refusal.outside_clip
+  var kept = with_references(["R-1", "R-2", "R-3"])
+  middle = kept.entries[1]
+  expect kept.amend(middle, both, draft("r-3", 0, 4)) fails Refusal.taken_reference
+  expect kept.amend(middle, both, draft("R-2", 0, 10)) fails Refusal.outside_clip
+  kept.amend(middle, both, draft("r-2", 0, 4))
+  expect references(kept) == "R-1 r-2 R-3"
 }
 
-test "an entry can't be edited once it has changed, been removed or lost its material" {
-  before = with_references(["R-1"])
-  (entry, typed) = (before.entries[0], draft("R-9", 0, 4))
-  expect before
-    .with_edit(entry, both, typed)
-    .with_edit(entry, both, typed) fails Refusal.out_of_date
-  expect before.without(entry).with_edit(entry, both, typed) fails Refusal.out_of_date
-  expect before.with_edit(entry, [samples.clip(9, [])], typed) fails Refusal.out_of_date
+test "an entry can't be edited once it has lost its material, changed or been removed" {
+  var kept = with_references(["R-1", "R-2"])
+  (first, second, typed) = (kept.entries[0], kept.entries[1], draft("R-9", 0, 4))
+  expect kept.amend(first, [samples.clip(9, [])], typed) fails Refusal.out_of_date
+  kept.amend(first, both, draft("R-1", 0, 8))
+  expect kept.amend(first, both, typed) fails Refusal.out_of_date
+  kept = kept.without(second)
+  expect kept.amend(second, both, typed) fails Refusal.out_of_date
 }
 
 test "a removal isn't undone if its material has reused the reference" {
   entry = with_references(["R-1"]).entries[0]
-  expect with_references(["r-1"]).with_restored(entry) is none
-  elsewhere = empty.with_new(second_clip, second_clip.layers[1], draft("R-1", 0, 9))
-  expect elsewhere.with_restored(entry)?.entries.size == 2
+  var reused = with_references(["r-1"]), elsewhere = empty
+  expect not reused.restore(entry) and references(reused) == "r-1"
+  elsewhere.record(second_clip, second_clip.layers[1], draft("R-1", 0, 9))
+  elsewhere.record(first_clip, first_clip.layers[0], draft("R-1", 0, 9))
+  expect elsewhere.restore(entry) and elsewhere.entries.size == 3
 }
 
 type Step = record | remove(u8) | undo(u8)
@@ -62,7 +64,7 @@ test "removals and Undos in any order leave the rest oldest first" (steps: List<
   for i, step in steps {
     match step {
       :record => {
-        kept = kept.with_new(first_clip, first_clip.layers[1], draft("R-{i}", 0, 9))
+        kept.record(first_clip, first_clip.layers[1], draft("R-{i}", 0, 9))
         ever.push((kept.entries[kept.entries.size - 1], true))
       }
       :remove(pick) | :undo(pick) => {
@@ -71,11 +73,7 @@ test "removals and Undos in any order leave the rest oldest first" (steps: List<
         is_undo = step is :undo(_)
         if ever[at].1 == is_undo { continue }
         ever[at].1 = is_undo
-        kept = if is_undo {
-          kept.with_restored(ever[at].0) else panic("nothing reused it")
-        } else {
-          kept.without(ever[at].0)
-        }
+        if is_undo { expect kept.restore(ever[at].0) } else { kept = kept.without(ever[at].0) }
       }
     }
 

@@ -61,6 +61,10 @@ pub fn Dates.days(self) -> Days {
   Days.between(first, last) else fail Problem.backward_dates
 }
 
+pub fn Dates.of(run: Days) -> Dates {
+  Dates { first: Date.from_day_number(run.first), last: Date.from_day_number(run.last) }
+}
+
 // The same first day, and the last day of a term of so many months.
 pub fn Dates.lasting(self, months: Int) -> Dates? {
   first = try @first

@@ -14,6 +14,7 @@ import ../trims { Trim }
 import ../wording
 import ./ask_button { AskButton }
 import ./calendar { Calendar }
+import ./record_button { RecordButton }
 
 pub view Permissions(clip: Clip, request: Request, trim: Trim) {
   var chosen = first_to_show(clip, request, trim)
@@ -76,6 +77,7 @@ view Paperwork(clip: Clip, layer: Layer, request: Request, window: Span) {
     if @is_lacking {
       <AskButton letter={letter.write(clip, layer, request, window)}/>
     }
+    <RecordButton clip={clip} layer={layer} start={letter.expected_answer(layer, request, window)}/>
   </header>
   <Calendar agreements={layer.agreements} request={request}/>
   if not layer.agreements.is_empty() { <Agreements agreements={layer.agreements}/> }

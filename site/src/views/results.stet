@@ -1,5 +1,5 @@
 // The shortlist, and the clips that missed it.
-import ../archive/archive
+import ../agreement_list
 import ../rules/clearance { Request }
 import ../rules/shortlist { Finding, Group }
 import ../desk
@@ -16,7 +16,7 @@ table heading(group: Group) -> (Str, Str) {
 }
 
 pub view Results(words: Str, request: Request) {
-  live findings = shortlist.find(archive.all, words, request)
+  live findings = shortlist.find(agreement_list.clips, words, request)
 
   <header class="lead">
     <h1 aria-live="polite">{headline(@findings, request)}</h1>

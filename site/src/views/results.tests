@@ -1,4 +1,5 @@
 import test_tabs { css, open_tab }
+import ../archive/archive
 import ../rules/samples
 
 with test_tabs

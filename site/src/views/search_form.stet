@@ -45,7 +45,7 @@ pub view SearchForm() {
   </div>
 }
 
-view Countries(chosen: [Country], on.choose: List<Country>) {
+pub view Countries(chosen: [Country], on.choose: List<Country>) {
   var typed = ""
 
   <fieldset>
@@ -59,10 +59,14 @@ view Countries(chosen: [Country], on.choose: List<Country>) {
       on.change={on.choose(value.filter_map(it => Country.from_name(it.value)))}
     />
     <div class="presets">
-      <button class="small" on.click={on.choose([:norway, :sweden, :denmark])}>
+      <button type="button" class="small" on.click={on.choose([:norway, :sweden, :denmark])}>
         "Scandinavia"
       </button>
-      <button class="small" on.click={on.choose(Country.all.filter(it => it.is_nordic))}>
+      <button
+        type="button"
+        class="small"
+        on.click={on.choose(Country.all.filter(it => it.is_nordic))}
+      >
         "All Nordic"
       </button>
     </div>
@@ -104,7 +108,7 @@ view OutletRow(outlet: Outlet) {
   }
 }
 
-view DateFields(dates: Dates, suffix: Str = "", on.choose: Dates) {
+pub view DateFields(dates: Dates, suffix: Str = "", on.choose: Dates) {
   <div class="dates">
     <DateField
       label="First day"
