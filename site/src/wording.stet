@@ -1,7 +1,7 @@
 // Puts seconds, days and missing permissions into words.
 import time { Date, DayNumber }
 import ./rules/clearance { Request }
-import ./rules/clips { Clip, Layer }
+import ./rules/clips { Clip, Layer, Recorded }
 import ./rules/cuts { Cut }
 import ./rules/days { Days }
 import ./rules/rights { Country, Outlet, Showing }
@@ -28,6 +28,8 @@ pub fn period(run: Days) -> Text {
   if run.count() == 1 { return "on {day(run.first)}" }
   "from {day(run.first)} to {day(run.last)}"
 }
+
+pub fn signing(recorded: Recorded) -> Text { if recorded.is_signed { "Signed" } else { "Unsigned" } }
 
 // Gives "a", "a and b" or "a, b and c".
 pub fn series(items: [Text]) -> Text {

@@ -113,7 +113,7 @@ pub fn relied_on(agreements: [Agreement], wanted: [Showing]) -> List<Agreement> 
 }
 
 // The days of a showing that no agreement permits.
-pub fn missing_days(agreements: [Agreement], showing: Showing) -> List<Days> {
+fn missing_days(agreements: [Agreement], showing: Showing) -> List<Days> {
   claim every day: Int {
     result.any(gap => gap.has(day))
       == (showing.days.has(day)
@@ -164,7 +164,8 @@ pub fn joined(parts: [Showing], wanted: [Showing]) -> List<Showing> {
     .map(run => Showing { ..showing, days: run }))
 }
 
-fn days_among(parts: [Showing], showing: Showing) -> List<Days> {
+// The days of a showing that are in any of the parts.
+pub fn days_among(parts: [Showing], showing: Showing) -> List<Days> {
   claim every day: Int {
     result.any(run => run.has(day))
       == (showing.days.has(day) and parts.any(it => it.has(showing.country, showing.outlet, day)))

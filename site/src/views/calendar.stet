@@ -1,10 +1,16 @@
 // Shows how agreements piece together over the wanted days, and where they leave gaps.
 import ../rules/clearance { Request }
+import ../rules/clips { Layer }
 import ../rules/days { Days }
 import ../rules/rights { Agreement, Outlet, Showing }
+import ../rules/shortfalls
+import ../rules/spans { Span }
 import ../wording
 
-pub view Calendar(agreements: [Agreement], request: Request) {
+pub view Calendar(layer: Layer, request: Request, window: Span) {
+  live agreements = layer.agreements + layer.signed_within(window).map(it => it.terms)
+  live missing = shortfalls.missing(layer, request, window)
+
   <div class="calendar">
     for outlet in Outlet.all {
       showings = request.showings.filter(showing => showing.outlet == outlet)
@@ -16,29 +22,34 @@ pub view Calendar(agreements: [Agreement], request: Request) {
         </p>
         for showing in showings key showing.country {
           <span>{showing.country.label}</span>
-          <Line agreements={agreements} showing={showing}/>
+          <Line agreements={@agreements} missing={@missing} showing={showing}/>
         }
       </div>
     }
   </div>
 }
 
-view Line(agreements: [Agreement], showing: Showing) {
+view Line(agreements: [Agreement], missing: [Showing], showing: Showing) {
   wanted = showing.days
+  gaps = rights.days_among(missing, showing)
 
   <div class="line" id="line-{showing.outlet.name}-{showing.country.name}">
     for i, agreement in agreements {
       covered = agreement.part_of(showing) else continue
-      <Run
-        part={covered}
-        within={wanted}
-        class="term shade-{i % 4}"
-        data-tip="{agreement.reference} runs {wording.period(agreement.term)}"
-      >
-        {agreement.reference}
-      </Run>
+
+      // One that's for only some of the seconds isn't drawn on days that the others lack.
+      for part in days.gaps(covered, gaps) key part.first {
+        <Run
+          part={part}
+          within={wanted}
+          class="term shade-{i % 4}"
+          data-tip="{agreement.reference} runs {wording.period(agreement.term)}"
+        >
+          {agreement.reference}
+        </Run>
+      }
     }
-    for gap in rights.missing_days(agreements, showing) key gap.first {
+    for gap in gaps key gap.first {
       <Run part={gap} within={wanted} class="gap" data-tip="Nothing {wording.period(gap)}">
         <b>{gap.count().with_noun("day", "days")}</b>
         <span class="sr-only">" missing"</span>

@@ -79,12 +79,21 @@ view Paperwork(clip: Clip, layer: Layer, request: Request, window: Span) {
     }
     <RecordButton clip={clip} layer={layer} start={letter.expected_answer(layer, request, window)}/>
   </header>
-  <Calendar agreements={layer.agreements} request={request}/>
-  if not layer.agreements.is_empty() { <Agreements agreements={layer.agreements}/> }
+  if not layer.signed().is_empty() and layer.spans_within(window) != layer.spans {
+    <p class="scope muted">
+      "This goes by {wording.times(layer.spans_within(window))}. Its other seconds may differ."
+    </p>
+  }
+  <Calendar layer={layer} request={request} window={window}/>
+  if not layer.agreements.is_empty() or not layer.recorded.is_empty() {
+    <Agreements layer={layer}/>
+  }
 }
 
+// `note` is blank for the archive's own.
 data Row {
   reference: Text,
+  note: Text,
   licensor: Text,
   countries: Text,
   outlets: Text,
@@ -94,9 +103,16 @@ data Row {
 
 pub Row is fields.Fields
 
-fn row_of(agreement: Agreement) -> Row {
+fn rows_of(layer: Layer) -> List<Row> {
+  layer.agreements.map(it => row_of(it, "")) + layer.recorded.map(
+    it => row_of(it.terms, "Recorded here · {wording.span(it.span)} · {wording.signing(it)}")
+  )
+}
+
+fn row_of(agreement: Agreement, note: Str) -> Row {
   Row {
     reference: agreement.reference,
+    note,
     licensor: agreement.licensor,
     countries: agreement.countries.map(country => country.code).join(" "),
     outlets: agreement.outlets.map(outlet => outlet.label).join(", "),
@@ -105,24 +121,29 @@ fn row_of(agreement: Agreement) -> Row {
   }
 }
 
-view Agreements(agreements: [Agreement]) {
+view Agreements(layer: Layer) {
   live columns = [
-    data_table.column("reference", "Agreement"),
-    data_table.column("licensor", "Licensor"),
+    data_table.column("reference", "Agreement", cell_class: "wrap"),
+    data_table.column("licensor", "Licensor", cell_class: "wrap"),
     data_table.column("countries", "Countries", cell_class: "wrap"),
     data_table.column("outlets", "Outlets", cell_class: "wrap"),
     data_table.column("first", "From"),
     data_table.column("last", "Through"),
   ]
-  live table = data_table.table(agreements.map(row_of), row => row.reference, @columns)
+  live table = data_table.table(rows_of(layer), row => "{row.reference} {row.note}", @columns)
 
   <data_table.Table table={@table} label="Agreements on record" class="in-pane">
     view cell(row, field) {
       match field {
+        "reference" => <div>
+          {row.reference}
+          if row.note != "" { <small class="note">{row.note}</small> }
+        </div>
         "first" => "{wording.day(row.first.day_number())}"
         "last" => "{wording.day(row.last.day_number())}"
         else => "{@table.cell_text(row, field)}"
       }
     }
   </data_table.Table>
+  if @table.page_count > 1 { <data_table.Footer table={@table}/> }
 }

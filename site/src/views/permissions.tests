@@ -1,4 +1,5 @@
 import test_tabs { css, open_tab }
+import ./recording { card, open_form, save }
 
 with test_tabs
 
@@ -95,4 +96,75 @@ test "the letter names the material's seconds in the cut, muted or not, or else 
   tab.click(css("[role=tab]", text: "Unnamed announcer"))
   tab.click("Draft a request")
   expect tab.has_text(css(".letter"), "which is at {times} in our archive")
+}
+
+test "part of an answer moves the window, and a wider cut lacks what its extra second does" {
+  tab = open_tab("/?page=oslo")
+  open_form(tab, "Street fiddler")
+  tab.click("Streaming")
+  save(tab, "OS-900", [("From", "0:18"), ("To", "0:26")])
+  tab.click("All results")
+  year = "from 1 Mar 2027 to 29 Feb 2028"
+  expect card(tab, "oslo") == [
+    "1 permission away at 0:18–0:38. The longest cleared stretch is 12 s.",
+    "Street fiddler (performance on camera). Not cleared for streaming in all 5 countries {year}.",
+  ]
+
+  tab.click("A fiddler on the pier")
+  expect tab.texts(css("#line-tv-norway > span")) == ["OS-900"]
+  tab.type("In", "17")
+  expect tab.texts(css(".blockers li, .scope")) == [
+    "Street fiddler (performance on camera). "
+      + "Not cleared for television and streaming in all 5 countries {year}.",
+    "This goes by 0:17–0:26. Its other seconds may differ.",
+  ]
+  expect tab.texts(css("#line-tv-norway > span")) == ["366 days missing"]
+  tab.click("Draft a request")
+  expect tab.has_text(css(".letter"), "- television and streaming in Norway")
+  tab.click("Close")
+
+  tab.click("Record an agreement")
+  tab.click("Television")
+  save(tab, "OS-901", [("From", "0:08"), ("Last day", "2028-02-28")])
+  tab.click("All results")
+  expect card(tab, "oslo") == [
+    "1 permission away at 0:18–0:38. The longest cleared stretch is 12 s.",
+    "Street fiddler (performance on camera). "
+      + "One day short: streaming in all 5 countries on 29 Feb 2028.",
+  ]
+  expect tab.texts(css(".group-near_miss h3"))[1..3]
+    == ["A fiddler on the pier", "Regatta past the old town"]
+  expect tab.texts(css("#clip-oslo .ways a"))
+    == ["Drop streaming", "End by 28 Feb 2028", "Settle for 12 s"]
+}
+
+test "a one-second gap shows on the timeline, and the tabs and the calendar follow the cut" {
+  tab = open_tab("/?page=reykjavik")
+  for (reference, from, to) in [("RV-900", "0:11", "0:15"), ("RV-901", "0:16", "0:20")] {
+    tab.click("Record an agreement")
+    save(tab, reference, [("From", from), ("To", to)])
+  }
+
+  expect tab.texts(css(".piece"))[1..5]
+    == ["Cleared 0:11–0:15", "Not cleared 0:15–0:16", "Cleared 0:16–0:20", "Not cleared 0:20–0:52"]
+  shown = css("[role=tab]:has(.lacking), #line-tv-iceland > span")
+  expect tab.texts(shown) == ["Long lens on the swell", "366 days missing"]
+  tab.type("Out", "15")
+  expect tab.texts(shown) == ["RV-900"] and not tab.is_visible("Draft a request")
+
+  // The material isn't in this cut, so all its seconds count.
+  tab.type("Out", "11")
+  expect tab.texts(shown) == ["Long lens on the swell", "366 days missing"]
+}
+
+test "the table marks each recorded agreement, with its seconds and whether it's signed" {
+  tab = open_tab("/?page=oslo&in=NO&on=tv")
+  tab.click("Record an agreement")
+  save(tab, "OS-900", is_signed: false)
+  tab.click("Record an agreement")
+  save(tab, "OS-901", [("To", "0:09")])
+  expect tab.texts(css("tbody .note"))
+    == ["Recorded here · 0:08–0:20 · Unsigned", "Recorded here · 0:08–0:09 · Signed"]
+  expect tab.texts(css("tbody td, tbody th"))[1..6]
+    == ["Signe Vestergård", "NO", "Television", "1 Mar 2027", "29 Feb 2028"]
 }

@@ -2,7 +2,6 @@
 import widgets/range_slider { Range }
 import ../rules/clearance { Request }
 import ../rules/clips { Clip, Layer, Sound }
-import ../rules/rights
 import ../rules/spans { Span }
 import ../wording
 import ./card { KindIcon }
@@ -43,21 +42,25 @@ pub view Timeline(clip: Clip, request: Request, sound: Sound, time: F64, edit tr
 }
 
 view Track(clip: Clip, layer: Layer, request: Request, sound: Sound) {
-  live is_cleared = rights.covers_all(layer.agreements, request.showings)
-  live state = if not layer.is_aired(sound) {
-    "Muted"
-  } else if @is_cleared {
-    "Cleared"
-  } else {
-    "Not cleared"
-  }
+  live pieces = pieces_of(clip, layer, request, sound)
 
   <span class="name" data-tip={layer.kind.label}><KindIcon layer={layer}/>{layer.title}</span>
   <div class="lane track">
-    for span in layer.spans key span.from {
-      <Bar clip={clip} span={span} class="piece" data-state={@state} data-tip={wording.span(span)}>
-        {@state}<span class="sr-only">" {wording.span(span)}"</span>
+    for (span, state) in @pieces key span.from {
+      <Bar clip={clip} span={span} class="piece" data-state={state} data-tip={wording.span(span)}>
+        {state}<span class="sr-only">" {wording.span(span)}"</span>
       </Bar>
     }
   </div>
+}
+
+// Each run of a layer's seconds that stand alike, in order.
+fn pieces_of(clip: Clip, layer: Layer, request: Request, sound: Sound) -> List<(Span, Text)> {
+  if not layer.is_aired(sound) { return layer.spans.map(span => (span, Text("Muted"))) }
+  uncleared = clearance.uncleared_spans(layer, request)
+  lacking = List.filled_by(clip.length, second => uncleared.any(span => span.has(second)))
+  cleared = List.filled_by(clip.length, second => layer.is_at(second) and not lacking[second])
+  pieces = spans.runs(cleared).map(span => (span, Text("Cleared")))
+    + spans.runs(lacking).map(span => (span, Text("Not cleared")))
+  pieces.sorted_by(((span, _)) => span.from)
 }
