@@ -35,7 +35,7 @@ h3 { font-weight: 500 }
   background: var(--sidebar);
 }
 
-.masthead .button { margin-left: auto }
+.masthead .row { margin-left: auto }
 .wordmark { font: 1.35rem var(--font-heading) }
 
 .lamp {

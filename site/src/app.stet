@@ -7,6 +7,7 @@ import ./desk
 import ./trims
 import ./views/clip_page { ClipPage }
 import ./views/cuts_page { CutsPage }
+import ./views/register_page { RegisterPage }
 import ./views/results { Results }
 import ./views/search_form { SearchForm }
 
@@ -18,9 +19,14 @@ view Page() {
     <header class="masthead">
       <span class="wordmark">"Clips We Can "<span class="lamp">"Air"</span></span>
       <p class="muted wide-only">"A made-up archive, searched down to the seconds you may show"</p>
-      <a class="button" href={desk.link("cuts")}>
-        <Icon name={icons.clapperboard}/>"Cut list ({cut_list.entries.size})"
-      </a>
+      <div class="row">
+        <a class="button" href={desk.link("agreements")}>
+          <Icon name={icons.file_pen_line}/>"Agreements ({agreement_list.entries.size})"
+        </a>
+        <a class="button" href={desk.link("cuts")}>
+          <Icon name={icons.clapperboard}/>"Cut list ({cut_list.entries.size})"
+        </a>
+      </div>
     </header>
     <aside class="search" class.open={@is_search_open} aria-label="Search">
       <button
@@ -53,6 +59,8 @@ view Screen() {
   }
   if @opened is some((clip, linked)) {
     <ClipPage key={clip.id} clip={clip} linked={linked}/>
+  } else if desk.page == "agreements" {
+    <RegisterPage/>
   } else if desk.request is some(request) {
     if desk.page == "cuts" {
       <CutsPage request={request}/>

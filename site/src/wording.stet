@@ -4,7 +4,7 @@ import ./rules/clearance { Request }
 import ./rules/clips { Clip, Layer, Recorded }
 import ./rules/cuts { Cut }
 import ./rules/days { Days }
-import ./rules/rights { Country, Outlet, Showing }
+import ./rules/rights { Agreement, Country, Outlet, Showing }
 import ./rules/shortfalls
 import ./rules/spans { Span }
 
@@ -63,6 +63,12 @@ pub fn bundles(list: [Showing]) -> List<Bundle> {
 // Gives phrases such as "streaming in Norway and Sweden on 1 Sep 2027".
 pub fn showings(list: [Showing]) -> List<Text> {
   bundles(list).map(bundle => phrase(bundle, country_names(bundle.countries)))
+}
+
+// Gives a phrase such as "For streaming in Norway on 1 Sep 2027".
+pub fn terms(agreement: Agreement) -> Text {
+  bundle = Bundle { outlets: agreement.outlets, countries: agreement.countries, days: agreement.term }
+  "For {phrase(bundle, country_names(bundle.countries))}"
 }
 
 fn phrase(bundle: Bundle, places: Str) -> Text {

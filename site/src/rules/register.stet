@@ -85,6 +85,12 @@ pub fn Register.amend(edit self, entry: Entry, archive: [Clip], draft: Draft) {
   @entries[place] = Entry { ..entry, recorded }
 }
 
+pub fn Register.remove(edit self, entry: Entry) {
+  claim self == (old self).without(entry)
+
+  @entries.retain(it => it != entry)
+}
+
 pub fn Register.without(self, entry: Entry) -> Register {
   Register { ..self, entries: @entries.filter(it => it != entry) }
 }

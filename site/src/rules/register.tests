@@ -43,7 +43,7 @@ test "an entry can't be edited once it has lost its material, changed or been re
   expect kept.amend(first, [samples.clip(9, [])], typed) fails Refusal.out_of_date
   kept.amend(first, both, draft("R-1", 0, 8))
   expect kept.amend(first, both, typed) fails Refusal.out_of_date
-  kept = kept.without(second)
+  kept.remove(second)
   expect kept.amend(second, both, typed) fails Refusal.out_of_date
 }
 
@@ -73,7 +73,7 @@ test "removals and Undos in any order leave the rest oldest first" (steps: List<
         is_undo = step is :undo(_)
         if ever[at].1 == is_undo { continue }
         ever[at].1 = is_undo
-        if is_undo { expect kept.restore(ever[at].0) } else { kept = kept.without(ever[at].0) }
+        if is_undo { expect kept.restore(ever[at].0) } else { kept.remove(ever[at].0) }
       }
     }
 

@@ -3,17 +3,25 @@ import widgets/dialog
 import ../agreement_list
 import ../rules/clips { Clip, Layer }
 import ../rules/drafts { Draft, Refusal }
+import ../rules/register { Entry }
 import ../rules/rights { Country, Outlet }
 import ../wording
 import ./search_form { Countries, DateFields }
 
 // An AlertDialog stays open at a click outside it, which would lose the typing.
-pub view AgreementForm(clip: Clip, layer: Layer, start: Draft, on.close) {
+pub view AgreementForm(clip: Clip, layer: Layer, start: Draft, editing: Entry? = none, on.close) {
   var draft = start
   var refusal: Refusal? = none
+  live heading = if editing is none { "Record an agreement" } else { "Edit the agreement" }
 
   fn save() {
-    agreement_list.record(clip, layer, @draft) catch refused {
+    {
+      if editing is some(entry) {
+        agreement_list.amend(entry, @draft)
+      } else {
+        agreement_list.record(clip, layer, @draft)
+      }
+    } catch refused {
       @refusal = refused
 
       // On a phone the reason may be out of sight.
@@ -28,10 +36,10 @@ pub view AgreementForm(clip: Clip, layer: Layer, start: Draft, on.close) {
       Outlet.all.filter(it => if it == outlet { is_ticked } else { @draft.outlets.has(it) })
   }
 
-  <dialog.AlertDialog aria-label="Record an agreement" on.close={on.close()}>
+  <dialog.AlertDialog aria-label={@heading} on.close={on.close()}>
     <form novalidate on.submit={save()}>
       <hgroup>
-        <h2>"Record an agreement"</h2>
+        <h2>{@heading}</h2>
         <p>"For “{layer.title}” in “{clip.title}”"</p>
       </hgroup>
       <div class="pair">

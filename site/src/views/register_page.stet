@@ -1,0 +1,141 @@
+// The register: every agreement that the producer has recorded, to edit or remove.
+import fields
+import icons { Icon }
+import extra/data_table
+import ../agreement_list
+import ../archive/archive
+import ../desk
+import ../rules/clips { Recorded }
+import ../rules/drafts { Draft }
+import ../rules/register { Entry }
+import ../rules/search { Dates }
+import ../wording
+import ./agreement_form { AgreementForm }
+
+pub view RegisterPage() {
+  // It's kept above the rows, so that the typing outlasts a change from another tab.
+  var editing: Entry? = none
+
+  <header class="lead">
+    <a class="back" href={desk.link("")}><Icon name={icons.arrow_left}/>"All results"</a>
+    <h1 tabindex="-1" autofocus={desk.has_just_moved}>"Recorded agreements"</h1>
+    <p class="purpose">"They’re kept in this browser, and each counts once it’s signed."</p>
+  </header>
+  if agreement_list.entries.is_empty() {
+    <p class="empty">"Open a clip, and record an agreement under its Permissions."</p>
+  } else {
+    <EntryTable on.edit={@editing = value}/>
+  }
+  if @editing is some(entry) and entry.source(archive.all) is some((clip, layer)) {
+    <AgreementForm
+      clip={clip}
+      layer={layer}
+      start={draft_of(entry.recorded)}
+      editing={entry}
+      on.close={@editing = none}
+    />
+  }
+}
+
+fn draft_of(recorded: Recorded) -> Draft {
+  terms = recorded.terms
+  Draft {
+    reference: terms.reference,
+    licensor: terms.licensor,
+    countries: terms.countries,
+    outlets: terms.outlets,
+    dates: Dates.of(terms.term),
+    from: wording.timecode(recorded.span.from),
+    to: wording.timecode(recorded.span.to),
+    is_signed: recorded.is_signed,
+  }
+}
+
+// `position` is the entry's place in the register. A clip that's gone goes by its saved name.
+data Row {
+  position: Int,
+  reference: Text,
+  licensor: Text,
+  clip: Text,
+  material: Text,
+  terms: Text,
+  seconds: Text,
+  signing: Text,
+}
+
+pub Row is fields.Fields
+
+fn rows_of(entries: [Entry]) -> List<Row> {
+  List.filled_by(entries.size, position => {
+    entry = entries[position]
+    Row {
+      position,
+      reference: entry.recorded.terms.reference,
+      licensor: entry.recorded.terms.licensor,
+      clip: archive.find(entry.clip_id)?.title else entry.clip_id,
+      material: entry.material,
+      terms: wording.terms(entry.recorded.terms),
+      seconds: wording.span(entry.recorded.span),
+      signing: wording.signing(entry.recorded),
+    }
+  })
+}
+
+view EntryTable(on.edit: Entry) {
+  live columns = [
+    data_table.column("reference", "Agreement", cell_class: "wrap"),
+    data_table.column("material", "Material", cell_class: "wrap"),
+    data_table.column("terms", "Terms", sortable: false, cell_class: "wrap"),
+    data_table.column("seconds", "Seconds"),
+    data_table.column("signing", "Status", cell_class: "wrap"),
+    data_table.actions_column("Edit or remove", width: 96),
+  ]
+  live table = data_table.table(
+    rows_of(agreement_list.entries),
+    row => "{row.reference} {row.material} {row.clip}",
+    @columns,
+  )
+
+  <data_table.Table table={@table} label="Recorded agreements" class="in-pane">
+    view cell(row, field) {
+      entry = agreement_list.entries.get(row.position) else return
+      is_gone = entry.source(archive.all) is none
+      match field {
+        "reference" => <div class="typed">{row.reference}" "<small>{row.licensor}</small></div>
+        "material" => <div>
+          {row.material}" "
+          <small>
+            if is_gone { {row.clip} } else { <a href={desk.link(entry.clip_id)}>{row.clip}</a> }
+          </small>
+        </div>
+        "signing" => if is_gone {
+          <div>
+            <span class="status danger">"No longer in the archive"</span>
+            " "<small>{row.signing}</small>
+          </div>
+        } else {
+          <span class="status {if entry.recorded.is_signed { "success" } else { "warning" }}">
+            {row.signing}
+          </span>
+        }
+        "actions" => {
+          name = "{row.reference} on {row.material}"
+          if not is_gone {
+            <button class="icon ghost" aria-label="Edit {name}" on.click={on.edit(entry)}>
+              <Icon name={icons.pencil}/>
+            </button>
+          }
+          <button
+            class="icon ghost"
+            aria-label="Remove {name}"
+            on.click={agreement_list.remove(entry)}
+          >
+            <Icon name={icons.trash}/>
+          </button>
+        }
+        else => "{@table.cell_text(row, field)}"
+      }
+    }
+  </data_table.Table>
+  if @table.page_count > 1 { <data_table.Footer table={@table}/> }
+}

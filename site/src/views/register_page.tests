@@ -1,0 +1,151 @@
+import test_tabs { BrowserTab, css, open_tab }
+import ./recording { buy_one_day, card, citations, form_terms, letter_seconds, save }
+
+with test_tabs
+
+const cp_900 = "CP-900 on Canal tracking shot"
+
+fn rows(tab: BrowserTab) -> List<Text> {
+  tab.texts(css("tbody td, tbody th")).chunks(6).map(row => row[..5].join("|"))
+}
+
+fn references(tab: BrowserTab) -> Text { rows(tab).map(row => Text(row.cut(' ').0)).join(" ") }
+
+test "an empty register says what to do, even while the search is unfinished" {
+  tab = open_tab("/?in=")
+  tab.click("Agreements (0)")
+  expect tab.texts(css(".empty")) == ["Open a clip, and record an agreement under its Permissions."]
+}
+
+test "one day that's bought and then signed clears its seconds, and reaches the sheet" {
+  tab = open_tab("/")
+  buy_one_day(tab, is_signed: false)
+  tab.click("Agreements (1)")
+  listed = "CP-900 Signe Vestergård|Canal tracking shot Sails in the canal at dusk|"
+    + "For streaming in Norway, Sweden, Denmark, Finland and Iceland on 1 Sep 2027|0:00–0:20"
+  expect rows(tab) == ["{listed}|Unsigned"]
+  tab.click("Edit {cp_900}")
+  tab.click("Signed")
+  tab.click("Save")
+  expect rows(tab) == ["{listed}|Signed"] and not tab.address().contains("CP-900")
+
+  tab.click("All results")
+  expect tab.texts(css("h1")) == ["4 of 12 clips have 20 seconds you can air"]
+  expect card(tab, "copenhagen") == ["20 s cleared at 0:00–0:20."]
+  tab.click("Sails in the canal at dusk")
+  tab.type("Out", "21")
+  expect tab.texts(css(".cut h2")) == ["Not cleared"]
+  tab.type("Out", "20")
+  tab.click("Add to cut list")
+  expect citations(tab)
+    == ["Canal tracking shot|CP-301 CP-302 CP-303 CP-900 (recorded here)", "Café chatter|OWN-1"]
+}
+
+test "a removal reaches another tab and leaves the results as they were, until it's undone" {
+  tab = open_tab("/")
+  buy_one_day(tab)
+  tab.click("Add to cut list")
+  tab.reload()
+  expect tab.texts(css(".cut h2")) == ["Cleared to air"]
+  (cuts, results) = (open_tab("/?page=cuts"), open_tab("/"))
+  tab.click("Agreements (1)")
+  tab.click("Remove {cp_900}")
+  expect cuts.texts(css(".status")) == ["Blocked by Canal tracking shot"]
+  expect results.texts(css("main")) == open_tab("/", browser: "fresh").texts(css("main"))
+  tab.click("Undo")
+  expect cuts.texts(css(".status")) == ["Cleared"]
+}
+
+test "an edit closes a one-second gap, and a cut that stops before it cites only what it airs" {
+  tab = open_tab("/?page=reykjavik")
+  expect letter_seconds(tab) == "0:11–0:20"
+  for (reference, from, to) in [("RV-900", "0:11", "0:15"), ("RV-901", "0:16", "0:20")] {
+    tab.click("Record an agreement")
+    save(tab, reference, [("From", from), ("To", to)])
+  }
+
+  tab.type("Out", "15")
+  tab.click("Add to cut list")
+  tab.click("All results")
+  expect card(tab, "reykjavik") == [
+    "1 permission away at 0:00–0:20. The longest cleared stretch is 15 s.",
+    "Long lens on the swell (footage). Not cleared for television and streaming in Iceland "
+      + "from 1 Mar 2027 to 29 Feb 2028.",
+  ]
+  cited = citations(tab)
+  expect cited[1] == "Long lens on the swell|RV-160 RV-161 RV-900 (recorded here)"
+
+  tab.click("Agreements (2)")
+  tab.click("Edit RV-901 on Long lens on the swell")
+  expect form_terms(tab) == "0:16–0:20|2027-03-01 2028-02-29|Television Streaming|Iceland|signed"
+  tab.type("From", "0:15")
+  tab.type("Reference", "rv-900")
+  tab.click("Save")
+  expect tab.texts(css("#refusal"))
+    == ["This material already has an agreement with that reference."]
+  tab.type("Reference", "RV-901")
+  tab.click("Save")
+  tab.click("All results")
+  expect card(tab, "reykjavik") == ["20 s cleared at 0:00–0:20."]
+  expect citations(tab) == cited
+}
+
+test "an edit and an Undo keep an agreement's place" {
+  tab = open_tab("/?page=copenhagen")
+  for reference in ["C", "A", "B"] {
+    tab.click("Record an agreement")
+    save(tab, reference, is_signed: false)
+  }
+
+  tab.click("Agreements (3)")
+  tab.click("Edit A on Canal tracking shot")
+  save(tab, "Z")
+  tab.click("Remove C on Canal tracking shot")
+  expect references(tab) == "Z B"
+  tab.click("Undo")
+  expect references(tab) == "C Z B"
+}
+
+test "Undo says so, and does nothing, if another tab has reused the reference" {
+  (tab, other) = (open_tab("/"), open_tab("/?page=copenhagen"))
+  buy_one_day(tab)
+  tab.click("Agreements (1)")
+  tab.click("Remove {cp_900}")
+  other.click("Record an agreement")
+  save(other, "cp-900")
+  tab.click("Undo")
+  expect tab.is_visible(
+    "CP-900 can’t be put back, since its reference has been reused on Canal tracking shot."
+  )
+  expect references(tab) == "cp-900"
+}
+
+test "two open forms both save, unless they give one reference" {
+  tabs = [open_tab("/?page=copenhagen"), open_tab("/?page=copenhagen")]
+  for tab in tabs { tab.click("Record an agreement") }
+  for tab in tabs { save(tab, "CP-900") }
+  expect tabs[1].texts(css("#refusal"))
+    == ["This material already has an agreement with that reference."]
+  save(tabs[1], "CP-901", is_signed: false)
+  tabs[0].click("Agreements (2)")
+  expect references(tabs[0]) == "CP-900 CP-901"
+}
+
+test "an edit doesn't undo what another tab did while the form was open" {
+  tab = open_tab("/")
+  buy_one_day(tab)
+  tab.click("Agreements (1)")
+  tab.click("Edit {cp_900}")
+  other = open_tab("/?page=agreements")
+  if each(true, false) {
+    other.click("Remove {cp_900}")
+  } else {
+    other.click("Edit {cp_900}")
+    save(other, "CP-900", [("To", "0:05")])
+  }
+
+  before = tab.stored(:unsent, "agreements")
+  save(tab, "CP-901", is_signed: false)
+  expect tab.has_text(css("#refusal"), "has changed or gone") and tab.value("Reference") == "CP-901"
+  expect tab.stored(:unsent, "agreements") == before
+}
