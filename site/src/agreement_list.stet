@@ -3,13 +3,14 @@ import storage
 import widgets/toasts
 import ./archive/archive
 import ./rules/clips { Clip, Layer }
-import ./rules/drafts { Draft }
+import ./rules/drafts { Draft, Refusal }
 import ./rules/register { Entry, Register }
 
 // `:unsent` outlasts a crash.
 live saved = storage.slot("agreements", register.empty, area: :unsent)
 
-live kept: Register = @saved.value
+pub live is_unreadable = @saved.is_unreadable
+live kept: Register = if @is_unreadable { register.empty } else { @saved.value }
 pub live entries: List<Entry> = @kept.entries
 
 // Every screen judges these, and not the archive's own.
@@ -17,23 +18,33 @@ pub live clips: List<Clip> = archive.all.map(clip => @kept.attach(clip))
 
 pub fn find_clip(id: Str) -> Clip? { @clips.first_where(clip => clip.id == id) }
 
-// It's checked against the newest saved list, which another tab may have added to.
+// This looks afresh, since a tab that was frozen may not have heard of a write.
+fn can_read_now() -> Bool {
+  @saved.read_again()
+  not @is_unreadable
+}
+
+// Only this may replace a register that can't be read, and only if the draft is accepted.
 pub fn record(clip: Clip, layer: Layer, draft: Draft) {
-  @saved.change(it => it.record(clip, layer, draft))
+  if can_read_now() { return @saved.change(it => it.record(clip, layer, draft)) }
+  var fresh = register.empty
+  fresh.record(clip, layer, draft)
+  @saved.set(fresh)
 }
 
 pub fn amend(entry: Entry, draft: Draft) {
+  if not can_read_now() { fail Refusal.out_of_date }
   @saved.change(it => it.amend(entry, archive.all, draft))
 }
 
 pub action remove(entry: Entry) {
   overlap if running
 
-  @saved.read_again()
-  if not @entries.has(entry) { return }
+  if not can_read_now() or not @entries.has(entry) { return }
   @saved.change(it => it.remove(entry))
   reference = entry.recorded.terms.reference
   if not await toasts.show_with_button("{reference} removed", "Undo") { return }
+  if not can_read_now() { return }
   if not @saved.change(it => it.restore(entry)) {
     toasts.show(
       "{reference} can’t be put back, since its reference has been reused on {entry.material}.",

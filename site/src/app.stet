@@ -48,6 +48,11 @@ view Page() {
 view Screen() {
   live opened = trims.read_page(desk.page, agreement_list.clips)
 
+  if agreement_list.is_unreadable {
+    <div class="alert warning" role="alert">
+      <p><b>"Your recorded agreements couldn’t be read"</b>", so none of them counts."</p>
+    </div>
+  }
   if desk.status is :unfinished(problem) {
     <header class="lead" role="status">
       <h1>{problem.advice}</h1>

@@ -42,6 +42,11 @@ pub view AgreementForm(clip: Clip, layer: Layer, start: Draft, editing: Entry? =
         <h2>{@heading}</h2>
         <p>"For “{layer.title}” in “{clip.title}”"</p>
       </hgroup>
+      if agreement_list.is_unreadable and editing is none {
+        <p class="alert warning">
+          "Your recorded agreements couldn’t be read. Saving this one will replace them all."
+        </p>
+      }
       <div class="pair">
         <label>"Reference"<input autocomplete="off" value={edit @draft.reference}/></label>
         <label>"Licensor"<input value={edit @draft.licensor}/></label>

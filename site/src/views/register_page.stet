@@ -21,7 +21,9 @@ pub view RegisterPage() {
     <h1 tabindex="-1" autofocus={desk.has_just_moved}>"Recorded agreements"</h1>
     <p class="purpose">"They’re kept in this browser, and each counts once it’s signed."</p>
   </header>
-  if agreement_list.entries.is_empty() {
+  if agreement_list.is_unreadable {
+    <p class="empty">"Recording an agreement will start a new register."</p>
+  } else if agreement_list.entries.is_empty() {
     <p class="empty">"Open a clip, and record an agreement under its Permissions."</p>
   } else {
     <EntryTable on.edit={@editing = value}/>
