@@ -67,6 +67,9 @@ main {
   padding: 1.6rem 2rem 4rem;
 }
 
+/* A reference or a licensor is typed by hand, and may be of any length. */
+:is(.blockers, .standing, .letter, .toast, .wrap) { overflow-wrap: anywhere }
+
 .lead { display: grid; justify-items: start; gap: .5rem }
 .purpose { color: var(--muted-foreground) }
 .lead h1:focus { outline: none }

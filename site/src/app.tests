@@ -1,4 +1,5 @@
 import test_tabs { css, open_tab }
+import ./views/recording
 
 with test_tabs
 
@@ -15,6 +16,34 @@ test "every screen fits a phone, where the search folds away" {
   expect not tab.is_visible("Scandinavia")
   tab.click("Change the search")
   expect tab.is_visible("Scandinavia")
+}
+
+test "the form and the register fit a phone, and so does a long reference wherever it shows" {
+  set_time_limit(120s)
+  tab = open_tab("/?page=copenhagen")
+  tab.resize(360, 740)
+  tab.click("Record an agreement")
+  form = tab.bounding_box(css("dialog"))
+  expect form.x >= 0.0 and form.x + form.width <= 360.0 and form.height <= 740.0
+  expect not tab.overflows_horizontally(css("dialog"))
+  recording.save(tab, "W".repeat(80), [("Licensor", "W".repeat(80))], is_signed: false)
+  for page in ["copenhagen", "", "agreements"] {
+    tab.visit("/?page={page}")
+    expect not tab.overflows_horizontally(css("html"))
+    expect tab.bounding_boxes(css(".blockers span, .standing, tbody button"))
+      .all(box => box.x + box.width <= 360.0)
+  }
+
+  buttons = tab.bounding_boxes(css("tbody button"))
+  expect buttons.size == 2 and not buttons[0].overlaps(buttons[1])
+}
+
+test "neither the form nor the register panics under random use" {
+  set_time_limit(120s)
+  tab = open_tab("/")
+  recording.buy_one_day(tab)
+  tab.click(each("Record an agreement", "Agreements (1)"))
+  tab.run_random_steps(30)
 }
 
 test "no screen panics under random use" {

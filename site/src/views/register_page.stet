@@ -103,7 +103,7 @@ view EntryTable(on.edit: Entry) {
       entry = agreement_list.entries.get(row.position) else return
       is_gone = entry.source(archive.all) is none
       match field {
-        "reference" => <div class="typed">{row.reference}" "<small>{row.licensor}</small></div>
+        "reference" => <div>{row.reference}" "<small>{row.licensor}</small></div>
         "material" => <div>
           {row.material}" "
           <small>
@@ -120,7 +120,7 @@ view EntryTable(on.edit: Entry) {
             {row.signing}
           </span>
         }
-        "actions" => {
+        "actions" => <div class="buttons">
           name = "{row.reference} on {row.material}"
           if not is_gone {
             <button class="icon ghost" aria-label="Edit {name}" on.click={on.edit(entry)}>
@@ -134,7 +134,8 @@ view EntryTable(on.edit: Entry) {
           >
             <Icon name={icons.trash}/>
           </button>
-        }
+        </div>
+        "terms" => <div class="terms">{row.terms}</div>
         else => "{@table.cell_text(row, field)}"
       }
     }
