@@ -29,7 +29,9 @@ pub fn period(run: Days) -> Text {
   "from {day(run.first)} to {day(run.last)}"
 }
 
-pub fn signing(recorded: Recorded) -> Text { if recorded.is_signed { "Signed" } else { "Unsigned" } }
+pub fn signing(recorded: Recorded) -> Text {
+  if recorded.is_signed { "Signed" } else { "Unsigned" }
+}
 
 // Gives "a", "a and b" or "a, b and c".
 pub fn series(items: [Text]) -> Text {
@@ -67,7 +69,12 @@ pub fn showings(list: [Showing]) -> List<Text> {
 
 // Gives a phrase such as "For streaming in Norway on 1 Sep 2027".
 pub fn terms(agreement: Agreement) -> Text {
-  bundle = Bundle { outlets: agreement.outlets, countries: agreement.countries, days: agreement.term }
+  bundle = Bundle {
+    outlets: agreement.outlets,
+    countries: agreement.countries,
+    days: agreement.term,
+  }
+
   "For {phrase(bundle, country_names(bundle.countries))}"
 }
 

@@ -44,8 +44,22 @@ pub fn uncleared_spans(layer: Layer, request: Request) -> List<Span> {
 
   claim every span in result { layer.is_steady(span) }
 
-  layer.pieces()
-    .filter(piece => not rights.covers_all(layer.agreements_at(piece.from), request.showings))
+  pieces = layer.pieces()
+  prove every piece in pieces {
+    every second in piece.from..piece.to {
+      is_permitted_at(layer, request, second) == is_permitted_at(layer, request, piece.from)
+    }
+  } by {
+    clips.a_steady_piece_is_alike_throughout(layer, piece, second)
+  }
+
+  pieces.filter(piece => not is_second_permitted(layer, request, piece.from))
+}
+
+fn is_second_permitted(layer: Layer, request: Request, second: Int) -> Bool {
+  claim result == is_permitted_at(layer, request, second)
+
+  rights.covers_all(layer.agreements_at(second), request.showings)
 }
 
 pub fn is_uncleared_within(layer: Layer, request: Request, window: Span) -> Bool {

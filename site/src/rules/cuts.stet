@@ -1,5 +1,5 @@
 // A piece of a clip that the producer has picked.
-import ./clearance { Request, may_air_all }
+import ./clearance { Request, is_permitted_at, may_air_all }
 import ./clips { Clip, Layer, Recorded, Sound }
 import ./rights
 import ./spans { Span }
@@ -57,6 +57,13 @@ pub fn Cut.cited(self, layer: Layer, request: Request) -> Layer {
           }
         }
       })
+  }
+
+  // Someone who looks up only these finds all that the full file would permit in the cut.
+  claim every second in @span.from..@span.to {
+    if layer.is_at(second) {
+      is_permitted_at(result, request, second) == is_permitted_at(layer, request, second)
+    }
   }
 
   Layer {

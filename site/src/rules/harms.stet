@@ -167,6 +167,21 @@ pub proof fn recording_blocks_nothing(
   require every it in before.entries { after.entries.has(it) }
   require clearance.is_cleared(before.attach(clip), request, sound, cut)
   claim clearance.is_cleared(after.attach(clip), request, sound, cut)
+
+  (less, more) = (before.attach(clip), after.attach(clip))
+  prove every i in 0..clip.layers.size {
+    every second: Int {
+      if clearance.is_permitted_at(less.layers[i], request, second) {
+        clearance.is_permitted_at(more.layers[i], request, second)
+      }
+    }
+  } by {
+    more_paper_permits_more(less.layers[i], more.layers[i], request, second)
+  }
+
+  prove every second in cut.from..cut.to { clearance.may_air(more, request, sound, second) } by {
+    stays_cleared(less, more, request, sound, second)
+  }
 }
 
 // Every answer is worked out from the clips, and these are just as they'd have been without it.
@@ -183,11 +198,52 @@ pub proof fn removing_leaves_no_trace(
 }
 
 // The rights department, who look up only what the sheet lists, find a cleared cut cleared.
-pub proof fn the_sheet_is_enough_to_clear_a_cut(clip: Clip, request: Request, cut: Cut) {
+pub proof fn the_sheet_is_enough_to_clear_a_cut(
+  clip: Clip,
+  request: Request,
+  cut: Cut,
+  listed: Clip,
+) {
+  spec material = cut.material(clip)
+
+  require listed.length == clip.length and listed.layers.size == material.size
+  require every i, layer in material {
+    cut.cited(layer, request) returns _ and listed.layers[i] == cut.cited(layer, request)
+  }
+
   require cut.is_cleared(clip, request)
 
-  spec listed = cut.material(clip).map(layer => cut.cited(layer, request))
-  claim cut.is_cleared(Clip { ..clip, layers: listed }, request)
+  claim cut.is_cleared(listed, request)
+
+  prove every second in cut.span.from..cut.span.to {
+    clearance.may_air(listed, request, cut.sound, second)
+  } by {
+    prove clearance.may_air(clip, request, cut.sound, second)
+    prove clearance.may_air(Clip { ..clip, layers: material }, request, cut.sound, second)
+    stays_cleared(Clip { ..clip, layers: material }, listed, request, cut.sound, second)
+  }
+}
+
+proof fn more_paper_permits_more(less: Layer, more: Layer, request: Request, second: Int) {
+  require less.agreements == more.agreements and every it in less.recorded { more.recorded.has(it) }
+  claim if clearance.is_permitted_at(less, request, second) {
+    clearance.is_permitted_at(more, request, second)
+  }
+}
+
+// The two clips have the same material, and differ only in its paperwork.
+proof fn stays_cleared(clip: Clip, other: Clip, request: Request, sound: Sound, second: Int) {
+  require other.layers.size == clip.layers.size
+  require every i, layer in clip.layers {
+    other.layers[i].kind == layer.kind
+      and other.layers[i].spans == layer.spans
+      and if layer.is_at(second) and clearance.is_permitted_at(layer, request, second) {
+        clearance.is_permitted_at(other.layers[i], request, second)
+      }
+  }
+
+  require clearance.may_air(clip, request, sound, second)
+  claim clearance.may_air(other, request, sound, second)
 }
 
 proof fn offered_only_if_permitted(clip: Clip, request: Request, layer: Layer) {

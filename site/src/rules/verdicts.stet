@@ -151,6 +151,9 @@ pub fn closest_miss(clip: Clip, request: Request, sound: Sound) -> Miss? {
   claim if result is some(miss) { miss.sound == sound and is_explained(clip, request, miss) }
   claim if result is some(miss) { has_fewest_blockers(clip, request, sound, miss) }
   claim if result is none { not has_window(clip, request) }
+  claim if result is some(miss) and miss.blockers.is_empty() {
+    may_air_all(clip, request, sound, miss.window)
+  }
 
   by_layer = clip.layers.map(layer => aired_shortfalls(layer, request, sound))
   prove every candidate: Span {
