@@ -49,8 +49,6 @@ pub fn uncleared_spans(layer: Layer, request: Request) -> List<Span> {
     every second in piece.from..piece.to {
       is_permitted_at(layer, request, second) == is_permitted_at(layer, request, piece.from)
     }
-  } by {
-    clips.a_steady_piece_is_alike_throughout(layer, piece, second)
   }
 
   pieces.filter(piece => not is_second_permitted(layer, request, piece.from))

@@ -64,18 +64,6 @@ pub spec fn Layer.is_steady(self, piece: Span) -> Bool {
   }
 }
 
-pub proof fn a_steady_piece_is_alike_throughout(layer: Layer, piece: Span, second: Int) {
-  require layer.is_steady(piece) and piece.has(second)
-  claim every country: Country {
-    every outlet: Outlet {
-      every day: Int {
-        layer.permits(second, country, outlet, day)
-          == layer.permits(piece.from, country, outlet, day)
-      }
-    }
-  }
-}
-
 // Its seconds, divided so that the first second of each piece can speak for the rest.
 pub fn Layer.pieces(self) -> List<Span> {
   claim every second: Int { result.any(piece => piece.has(second)) == @is_at(second) }

@@ -118,7 +118,6 @@ pub proof fn two_letters_are_never_out_of_reach(
   claim Finding { clip, verdict: verdicts.judge(clip, request) }.group() != :far_off
 
   window = Span { from: span.from, to: span.from + request.seconds }
-  prove verdicts.is_window(clip, request, window)
   at_most_two(clip.layers, layer => verdicts.blocks(layer, request, sound, window), one, other)
   shortlist.groups_mean_what_they_say(clip, request)
 }
@@ -179,9 +178,7 @@ pub proof fn recording_blocks_nothing(
     more_paper_permits_more(less.layers[i], more.layers[i], request, second)
   }
 
-  prove every second in cut.from..cut.to { clearance.may_air(more, request, sound, second) } by {
-    stays_cleared(less, more, request, sound, second)
-  }
+  prove every second in cut.from..cut.to { clearance.may_air(more, request, sound, second) }
 }
 
 // Every answer is worked out from the clips, and these are just as they'd have been without it.
@@ -218,9 +215,7 @@ pub proof fn the_sheet_is_enough_to_clear_a_cut(
   prove every second in cut.span.from..cut.span.to {
     clearance.may_air(listed, request, cut.sound, second)
   } by {
-    prove clearance.may_air(clip, request, cut.sound, second)
     prove clearance.may_air(Clip { ..clip, layers: material }, request, cut.sound, second)
-    stays_cleared(Clip { ..clip, layers: material }, listed, request, cut.sound, second)
   }
 }
 
@@ -229,21 +224,6 @@ proof fn more_paper_permits_more(less: Layer, more: Layer, request: Request, sec
   claim if clearance.is_permitted_at(less, request, second) {
     clearance.is_permitted_at(more, request, second)
   }
-}
-
-// The two clips have the same material, and differ only in its paperwork.
-proof fn stays_cleared(clip: Clip, other: Clip, request: Request, sound: Sound, second: Int) {
-  require other.layers.size == clip.layers.size
-  require every i, layer in clip.layers {
-    other.layers[i].kind == layer.kind
-      and other.layers[i].spans == layer.spans
-      and if layer.is_at(second) and clearance.is_permitted_at(layer, request, second) {
-        clearance.is_permitted_at(other.layers[i], request, second)
-      }
-  }
-
-  require clearance.may_air(clip, request, sound, second)
-  claim clearance.may_air(other, request, sound, second)
 }
 
 proof fn offered_only_if_permitted(clip: Clip, request: Request, layer: Layer) {

@@ -4,8 +4,6 @@ import ./clips { Clip, Layer, Sound }
 import ./shortfalls { Shortfall }
 import ./spans { Span }
 
-part proofs/verdicts
-
 // A window of the wanted length, and the material that stops it from airing with that sound.
 pub data Miss { window: Span, sound: Sound, blockers: List<Layer> }
 
@@ -159,8 +157,6 @@ pub fn closest_miss(clip: Clip, request: Request, sound: Sound) -> Miss? {
   prove every candidate: Span {
     by_layer.count(found => is_short_within(found, candidate))
       == blocker_count(clip, request, sound, candidate)
-  } by {
-    shortfalls_are_counted(by_layer, clip.layers, request, sound, candidate)
   }
 
   window = try logged_windows(clip, request).min_by(
