@@ -1,4 +1,6 @@
+import json
 import test_tabs { BrowserTab, css, open_tab }
+import ../rules/samples
 import ./recording { buy_one_day, card, citations, form_terms, letter_seconds, save }
 
 with test_tabs
@@ -148,4 +150,21 @@ test "an edit doesn't undo what another tab did while the form was open" {
   save(tab, "CP-901", is_signed: false)
   expect tab.has_text(css("#refusal"), "has changed or gone") and tab.value("Reference") == "CP-901"
   expect tab.stored(:unsent, "agreements") == before
+}
+
+test "thirty agreements are all reached, oldest first, in the register and their material's table" {
+  set_time_limit(120s)
+  clip = archive.find("saimaa") else panic("no such clip")
+  names = List.filled_by(30, i => "R-{99 - i}")
+  var kept = register.empty
+  for i, name in names {
+    kept.record(clip, clip.layers[0], samples.draft(name, i, i + 1))
+  }
+
+  tab = open_tab("/?page={each("agreements", "saimaa")}")
+  tab.store(:unsent, "agreements", json.encode(kept))
+  first_page = tab.texts(css("tbody tr > :first-child"))
+  tab.click("Next page")
+  expect (first_page + tab.texts(css("tbody tr > :first-child"))).map(it => Text(it.first_bytes(4)))
+    == names
 }
