@@ -60,6 +60,8 @@ For agreements that you record:
 ## Limits
 
 - Some smaller searches that would work go unoffered, since they're worked out from the closest window with sound alone. For three seconds of "Midsummer by the lake" on television in Norway and the Faroe Islands until 2031, an earlier end is offered, but not dropping the Faroe Islands, which works too.
+- Where two agreements share days, the calendar draws the later over the earlier, even if they're for different seconds. The table under it lists both.
+- A recorded agreement finds its material by title, so renaming that in the archive makes it "No longer in the archive".
 - The opening search keeps its fixed dates, whatever today's date is.
 
 ## What's proved
@@ -74,16 +76,23 @@ These hold for any clips, agreements and search, whenever the call returns. The 
 
 **Clearance**
 
-- The permissions found missing are exactly the requested countries, outlets and days that no agreement covers (days.stet, rights.stet).
+- The permissions found missing in a window or a cut are exactly the requested countries, outlets and days that, in some second of the material there, no archive agreement or signed recorded one covers (days.stet, rights.stet, shortfalls.stet). That each is listed and counted only once is only tested.
 - A second is found cleared, with sound or muted, exactly when the rules say so. So is a cut, and one that has no clip is never cleared (clearance.stet, cuts.stet). Looking up a saved cut's clip is only tested.
-- An offered stretch never airs material that has no paperwork, that lapses on a wanted day, or that has no agreement for a wanted country and outlet. Asking for more countries, outlets or days never clears a cut that was blocked (harms.stet).
-- The material that's found for the sheet is exactly what a cut airs. The agreements to cite are exactly those that permit some wanted country, outlet and day, and they alone permit as much of the request as the full file does (cuts.stet, rights.stet). Putting them into rows is only tested.
+- An offered stretch never airs material that has no signed paperwork, that lapses on a wanted day, or that has no signed agreement for a wanted country and outlet. Asking for more countries, outlets or days never clears a cut that was blocked (harms.stet).
+- The material that's found for the sheet is exactly what a cut airs. The agreements to cite are exactly those that permit some wanted country, outlet and day in a second of their material that the cut airs, and for a cleared cut they alone are enough to clear it (cuts.stet, rights.stet, harms.stet). Their order, and putting them into rows, are only tested.
+
+**Recorded agreements**
+
+- Whatever is in the register, everything aired in a cleared second has, for each wanted country, outlet and day, an archive agreement or a signed one that's for that clip, material, second, country, outlet and day (harms.stet). Each entry is joined to its own material, and to no other (register.stet).
+- Recording adds one entry at the end and changes no other, and adding entries never blocks a cut that was cleared. Removing one gives just the clips that a register without it would give, and the answers are worked out from those (register.stet, harms.stet). That every screen uses those clips is only tested.
+- A draft is accepted exactly when it passes the checks above, and then has just the terms that were typed (drafts.stet). Reading a time, spotting a space and telling whether a reference is taken are only tested.
+- An edit that's accepted has passed the same checks, and changes only its own entry, in its place. A refusal changes nothing. Undo puts the entry back and changes no other, unless its material has reused the reference (register.stet). Where Undo puts it, and that a good edit is accepted, are only tested.
 
 **The shortlist**
 
 - It has just the clips that match the words (shortlist.stet). Whether a clip matches is only tested.
 - A clip is ready exactly when it has a long enough cleared stretch, and ready if muted exactly when it has one only without its sound. The stretch that's offered is cleared throughout, and none is longer with the same sound. Such a clip opens on a cut that's cleared and long enough (verdicts.stet, cuts.stet).
-- A miss names at least one blocker, and its blockers are exactly the uncleared material that its window would air, muted or not as the miss is counted. No window of logged footage of that length has fewer, with its sound or muted. So a miss is near exactly when some such window has one or two. A clip is called too short only if it lacks that much logged footage in one piece (verdicts.stet, shortlist.stet).
+- A miss names at least one blocker, and its blockers are exactly the material that its window would air in a second that lacks permission, muted or not as the miss is counted. No window of logged footage of that length has fewer, with its sound or muted. So a miss is near exactly when some such window has one or two. A clip is called too short only if it lacks that much logged footage in one piece (verdicts.stet, shortlist.stet).
 - A clip is never out of reach if all but two pieces of material are permitted in some long enough cut of logged footage, with its sound or muted. A muted miss blames only what's seen (harms.stet).
 - A miss is counted muted only if every window needs more permissions with sound. It opens on its window, muted just when it's counted so (verdicts.stet, cuts.stet).
 - A smaller search asks for nothing new, and gives up exactly the countries, outlets or days that it names, or else only seconds. It never offers to drop a country or an outlet that wasn't asked for, and a shorter length is at least half of the wanted one (compromises.stet). Putting its label into words is only tested.
@@ -100,12 +109,14 @@ A smaller search is a guess, which is checked on every call by judging the clip 
 - All that's drawn or put into words: timelines, calendars, sentences, the letter and the sheet. Tests read these back, and compare them with answers worked out by hand.
 - That every cut in a readable saved list is counted, listed and on the sheet, whatever has become of its clip.
 - That a list that can't be read is reported, and is left alone until a cut is kept.
-- Trimming, coming back to a trim, playing, saving cuts, Undo, using two tabs, and fitting a phone. A test sees that cuts are saved where a crash can't take them, but killing the browser has only been tried by hand.
+- How the agreement form starts, which seconds the Permissions section goes by, and that the register lists every entry.
+- That saved agreements which can't be read are reported, count for nothing, and are left alone until one is recorded.
+- Trimming, coming back to a trim, playing, saving cuts and agreements, Undo, using two tabs, and fitting a phone. Tests see that cuts and agreements are saved where a crash can't take them, but killing the browser has only been tried by hand, with cuts.
 
-Verdicts on the archive, and the sheets of generated cuts, are also compared with slow models that look up each day by itself.
+Verdicts on the archive are also compared with a slow model that looks up each day by itself. So are the misses, missing days and sheets of generated clips with recorded agreements, second by second.
 
 ## The code
 
-In site/src, rules/ has the rules, archive/ the data, pictures/ the drawn footage and views/ the screens. desk.stet holds the search, address.stet its link, trims.stet a trim's part of that, and cut_list.stet the saved cuts. The longer proofs are in a proofs/ folder beside their module.
+In site/src, rules/ has the rules, archive/ the data, pictures/ the drawn footage and views/ the screens. desk.stet holds the search, address.stet its link, trims.stet a trim's part of that, cut_list.stet the saved cuts, and agreement_list.stet the recorded agreements. The longer proofs are in a proofs/ folder beside their module.
 
 The page uses Stet's look, icons, data table, MultiSelect, range slider, tabs, dialog, toasts and tooltips. It leaves out extra/panes, since the search form gains nothing from being resized, and shortcuts, since there are few commands and the keyboard reaches them all. The results are cards and not a data table, because each is mostly a picture and a timeline, and the rules fix their order.
