@@ -15,7 +15,7 @@ It's a web page with no server, written in Stet. Stet's pages are experimental, 
 2. **Read the shortlist.** A clip is ready, ready if muted, a near miss or out of reach. A miss names the material that blocks it, with the countries, outlets and days that it lacks. It may offer a smaller search that works, such as "Drop Iceland".
 3. **Open a clip** to play, trim and mute it. A trim that you make goes in the address too. A calendar shows how each layer's agreements fit together, and you can copy a letter that asks for what's missing.
 4. **Record the answer** as an agreement on that material. It counts once it's signed. "Agreements" opens the register, where each can be edited or removed.
-5. **Keep cleared cuts** in a list, which is saved in your browser. Each opens as it was kept. The list downloads as a clearance sheet in CSV.
+5. **Keep cleared cuts** in a list, which is saved in your browser. Each opens as it was kept. The list downloads as a clearance sheet in CSV. "Spare seconds for dissolves" gives the editor a little more at each end.
 
 ## The rules
 
@@ -56,6 +56,14 @@ For agreements that you record:
 - The register is oldest first, and opens even while the search is unfinished. An edit and an Undo both keep an agreement's place. Undo does nothing, and says so, if the reference has since been reused on that material. An edit is refused if another tab has changed or removed the agreement meanwhile.
 - They're saved in your browser, and never go in a link. One whose clip or material has left the archive stays in the register, clears nothing, and can only be removed.
 - If any part of what's saved can't be read, none counts, and every screen says so. That includes one with no reference, licensor, country or outlet. Only recording one replaces what's saved, and until then an Undo does nothing.
+
+While "Spare seconds for dissolves" is on:
+
+- A cleared cut gets up to two spare seconds at each end, muted if it is. Each end is worked out by itself. A cut that's blocked, or whose clip has left the archive, gets none.
+- A spare second may be aired, so it has to be cleared like any other. An end stops at the edge of the clip, or at the first second that isn't cleared for the present search with the cut's sound. So a cut that fills its cleared stretch gets none.
+- The list gives the wider times under the cut's own, and they're the sheet's In and Out. The sheet lists the material and cites the agreements for all of those seconds, so something that's only in a spare second gets a row too.
+- The kept cut doesn't change, and nor does whether it's cleared. Seconds and the running time count just the cuts, which stay separate even where their spare seconds overlap.
+- The switch is off at first, or if what's saved of it can't be read. It's saved in your browser, and never goes in a link.
 
 ## Limits
 
