@@ -91,3 +91,14 @@ pub fn Cut.is_cleared(self, source: Clip?, request: Request) -> Bool {
 
   source is some(clip) and @fitness(clip, request) != :blocked
 }
+
+const max_spare = 2
+
+// The cut with its spare seconds for dissolves. The editor may air those, so each end stops at the
+// first second that isn't cleared.
+pub fn Cut.with_spare(self, source: Clip?, request: Request) -> Cut {
+  clip = source else return self
+  cleared = clearance.cleared_seconds(clip, request, @sound)
+  if not @span.is_all(cleared) { return self }
+  Cut { ..self, span: @span.widened(cleared, max_spare) }
+}

@@ -39,6 +39,14 @@ pub fn Span.is_all(self, marks: [Bool]) -> Bool {
   @to <= marks.size and marks[@from..@to].all(mark => mark)
 }
 
+// Takes in up to `most` marked seconds at each end, and never skips one that isn't marked.
+pub fn Span.widened(self, marks: [Bool], most: Size) -> Span {
+  var from = @from, to = @to
+  while @from - from < most and marks.get(from - 1) == true { from -= 1 }
+  while to - @to < most and marks.get(to) == true { to += 1 }
+  Span { from, to }
+}
+
 // Each unbroken run of marked seconds, in order.
 pub fn runs(marks: [Bool]) -> List<Span> {
   var found = List<Span>(), from: Size = 0
