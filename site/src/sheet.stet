@@ -9,10 +9,12 @@ const headings: List<Text> = [
   "Clip", "In", "Out", "Sound", "Cut", "For", "Material", "Agreements", "Missing",
 ]
 
-pub fn write(entries: [(Clip?, Cut)], request: Request) -> Text {
+pub fn write(entries: [(Clip?, Cut)], request: Request, has_spare: Bool = false) -> Text {
   var out = csv.Writer.for_people(',')
   out.write_row(headings)
-  for (source, cut) in entries {
+  for (source, kept) in entries {
+    // Spare seconds may be aired, so the material and agreements go by the wider times too.
+    cut = if has_spare { kept.with_spare(source, request) } else { kept }
     about = cut_cells(source, cut, request)
     clip = source else {
       out.write_row(about + ["", "", "This clip is no longer in the archive."])

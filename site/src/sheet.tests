@@ -1,7 +1,8 @@
 import ./address
 import ./archive/archive
 import ./rules/clips { Sound }
-import ./rules/samples { Second, span }
+import ./rules/samples { Second, signed, span }
+import ./rules/spans { Span }
 
 // The Cut, Material, Agreements and Missing columns, for a cut with its sound and a link's search.
 fn lines(clip_id: Str, from: Size, to: Size, link: Str) -> List<Text> {
@@ -113,4 +114,34 @@ test "a recorded agreement isn't cited for seconds of the cut that its material 
     each((6, "A-0 A-2 (recorded here)"), (7, "A-0 A-1 (recorded here) A-2 (recorded here)"))
   cut = Cut { clip_id: clip.id, span: span(0, to), sound: :kept }
   expect csv.rows(write([(clip, cut)], samples.request(1)), ',')[2][7] == cited
+}
+
+// The In, Out, Cut, Material, Agreements and Missing columns, for a cut with its sound.
+fn timed_lines(clip: Clip, seconds: Span, request: Request, has_spare: Bool) -> List<Text> {
+  cut = Cut { clip_id: clip.id, span: seconds, sound: :kept }
+  rows = csv.rows(write([(clip, cut)], request, has_spare), ',')
+  rows[1..].map(row => (row[1..3] + row[4..5] + row[6..]).join("|"))
+}
+
+test "material that's only in the spare seconds gets a row, with its agreements" {
+  clip = archive.find("geiranger") else panic("no such clip")
+  request = address.read("/").request()
+  expect timed_lines(clip, span(0, 20), request, false) == [
+    "00:00:00|00:00:20|Cleared|Down the fjord|OWN-1|",
+    "00:00:00|00:00:20|Cleared|Waterfalls|OWN-1|",
+  ]
+  expect timed_lines(clip, span(0, 20), request, true) == [
+    "00:00:00|00:00:22|Cleared|Down the fjord|OWN-1|",
+    "00:00:00|00:00:22|Cleared|Poem, read aloud|ACT-22 ACT-27|",
+    "00:00:00|00:00:22|Cleared|Waterfalls|OWN-1|",
+  ]
+}
+
+test "a recorded agreement that only a spare second relies on is cited" {
+  recorded = [signed(3, 6, first: 1), signed(6, 7, first: 2), signed(8, 9, first: 3)]
+  clip = samples.clip(9, [Layer { ..samples.unlicensed(:footage, 0, 9), recorded }])
+  expect timed_lines(clip, span(3, 6), samples.request(1), false)
+    == ["00:00:03|00:00:06|Cleared|footage 0|A-1 (recorded here)|"]
+  expect timed_lines(clip, span(3, 6), samples.request(1), true)
+    == ["00:00:03|00:00:07|Cleared|footage 0|A-1 (recorded here) A-2 (recorded here)|"]
 }
