@@ -28,6 +28,12 @@ pub live entries: List<(Clip?, Cut)> =
 
 pub fn has(cut: Cut) -> Bool { @kept.has(cut) }
 
+// The switch for spare seconds is saved by itself, so that using it can't touch the cuts.
+live spare = storage.slot("spare", false, area: :unsent)
+pub live has_spare = @spare.value
+
+pub fn set_spare(is_on: Bool) { @spare.set(is_on) }
+
 // This looks afresh, since a tab that was frozen may not have heard of a write.
 fn can_read_now() -> Bool {
   @earlier.read_again()

@@ -17,7 +17,8 @@ import ./results { Purpose }
 
 pub view CutsPage(request: Request) {
   fn download() {
-    Files.download(File([sheet.write(cut_list.entries, request)], "clearance-sheet.csv"))
+    text = sheet.write(cut_list.entries, request, has_spare: cut_list.has_spare)
+    Files.download(File([text], "clearance-sheet.csv"))
   }
 
   <header class="lead">
@@ -41,6 +42,15 @@ pub view CutsPage(request: Request) {
       <button class="primary" on.click={download()}>
         <Icon name={icons.download}/>"Download clearance sheet"
       </button>
+      <label>
+        <input
+          type="checkbox"
+          role="switch"
+          checked={cut_list.has_spare}
+          on.change={cut_list.set_spare(checked)}
+        />
+        "Spare seconds for dissolves"
+      </label>
       <p class="muted">"Change the search, and every cut is checked again."</p>
     </div>
   }
@@ -97,6 +107,12 @@ view CutTable(request: Request) {
         } else {
           "{row.title}"
         }
+        "extent" => {
+          "{row.extent}"
+          if cut_list.has_spare {
+            <SpareTimes source={source} cut={cut} request={request}/>
+          }
+        }
         "standing" => <CutStanding source={source} cut={cut} request={request}/>
         "actions" => {
           <button
@@ -112,6 +128,14 @@ view CutTable(request: Request) {
     }
   </data_table.Table>
   if @table.page_count > 1 { <data_table.Footer table={@table}/> }
+}
+
+view SpareTimes(source: Clip?, cut: Cut, request: Request) {
+  wider = cut.with_spare(source, request)
+
+  <small class="spare">
+    if wider == cut { "No spare seconds" } else { "With spare: {wording.span(wider.span)}" }
+  </small>
 }
 
 view CutStanding(source: Clip?, cut: Cut, request: Request) {
