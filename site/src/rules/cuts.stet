@@ -1,5 +1,5 @@
 // A piece of a clip that the producer has picked.
-import ./clearance { Request, is_permitted_at, may_air_all }
+import ./clearance { Request, is_permitted_at, may_air, may_air_all }
 import ./clips { Clip, Layer, Recorded, Sound }
 import ./rights
 import ./spans { Span }
@@ -97,6 +97,20 @@ const max_spare = 2
 // The cut with its spare seconds for dissolves. The editor may air those, so each end stops at the
 // first second that isn't cleared.
 pub fn Cut.with_spare(self, source: Clip?, request: Request) -> Cut {
+  claim result.clip_id == @clip_id and result.sound == @sound
+  claim @span.from - 2 <= result.span.from <= @span.from
+  claim @span.to <= result.span.to <= @span.to + 2
+  claim if not @is_cleared(source, request) { result == self }
+
+  // A cleared cut stays cleared and in its clip, and an end gets fewer than two only if it has to.
+  claim if source is some(clip) and may_air_all(clip, request, @sound, @span) {
+    may_air_all(clip, request, @sound, result.span)
+      and (result.span.from == @span.from - 2
+        or not may_air(clip, request, @sound, result.span.from - 1))
+      and (result.span.to == min(@span.to + 2, clip.length)
+        or not may_air(clip, request, @sound, result.span.to))
+  }
+
   clip = source else return self
   cleared = clearance.cleared_seconds(clip, request, @sound)
   if not @span.is_all(cleared) { return self }
