@@ -96,6 +96,12 @@ These hold for any clips, agreements and search, whenever the call returns. The 
 - A draft is accepted exactly when it passes the checks above, and then has just the terms that were typed (drafts.stet). Reading a time, spotting a space and telling whether a reference is taken are only tested.
 - An edit that's accepted has passed the same checks, and changes only its own entry, in its place. A refusal changes nothing. Undo puts the entry back and changes no other, unless its material has reused the reference (register.stet). Where Undo puts it, and that a good edit is accepted, are only tested.
 
+**Spare seconds**
+
+- The wider times hold the whole cut, keep its clip and its sound, and add two seconds at most at each end. A cut that isn't cleared gets none. A cleared one stays inside its clip, and an end gets fewer than two only at the clip's edge or at a second that isn't cleared (cuts.stet).
+- The wider cut is cleared exactly when the kept one is. Everything aired in a spare second has, for each wanted country, outlet and day, an archive agreement or a signed recorded one (harms.stet).
+- That the list and the sheet both give those times, that the sheet's rows go by them, and that the switch leaves the saved cuts alone, are only tested.
+
 **The shortlist**
 
 - It has just the clips that match the words (shortlist.stet). Whether a clip matches is only tested.
@@ -119,12 +125,12 @@ A smaller search is a guess, which is checked on every call by judging the clip 
 - That a list that can't be read is reported, and is left alone until a cut is kept.
 - How the agreement form starts, which seconds the Permissions section goes by, and that the register lists every entry.
 - That saved agreements which can't be read are reported, count for nothing, and are left alone until one is recorded.
-- Trimming, coming back to a trim, playing, saving cuts and agreements, Undo, using two tabs, and fitting a phone. Tests see that cuts and agreements are saved where a crash can't take them, but killing the browser has only been tried by hand, with cuts.
+- Trimming, coming back to a trim, playing, saving cuts and agreements, remembering the switch, Undo, using two tabs, and fitting a phone. Tests see that cuts and agreements are saved where a crash can't take them, but killing the browser has only been tried by hand, with cuts.
 
-Verdicts on the archive are also compared with a slow model that looks up each day by itself. So are the misses, missing days and sheets of generated clips with recorded agreements, second by second.
+Verdicts on the archive are also compared with a slow model that looks up each day by itself. So are the misses, missing days, spare seconds and sheets of generated clips with recorded agreements, second by second.
 
 ## The code
 
-In site/src, rules/ has the rules, archive/ the data, pictures/ the drawn footage and views/ the screens. desk.stet holds the search, address.stet its link, trims.stet a trim's part of that, cut_list.stet the saved cuts, and agreement_list.stet the recorded agreements. The longer proofs are in a proofs/ folder beside their module.
+In site/src, rules/ has the rules, archive/ the data, pictures/ the drawn footage and views/ the screens. desk.stet holds the search, address.stet its link, trims.stet a trim's part of that, cut_list.stet the saved cuts and their switch, and agreement_list.stet the recorded agreements. The longer proofs are in a proofs/ folder beside their module.
 
 The page uses Stet's look, icons, data table, MultiSelect, range slider, tabs, dialog, toasts and tooltips. It leaves out extra/panes, since the search form gains nothing from being resized, and shortcuts, since there are few commands and the keyboard reaches them all. The results are cards and not a data table, because each is mostly a picture and a timeline, and the rules fix their order.
