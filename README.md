@@ -74,27 +74,30 @@ While "Spare seconds for dissolves" is on:
 
 ## What's proved
 
-These hold for any clips, agreements and search, whenever the call returns. The claims are in site/src/rules and site/src/address.stet. They're about the answers that the screens are given, and none says what a screen draws.
+These hold for any clips, agreements and search, whenever the call returns. The claims are in site/src/rules and site/src/address.stet.
+
+They're about the answers that the rules give. The rest is only tested: reading the forms, saving, asking the rules about the right search, clip and cut, and showing their answers on a screen or the sheet.
 
 **The search**
 
-- A search's words, seconds, countries, outlets and dates all come back from its link, finished or not. Only the order of its lists, and repeats in them, can change. That needs each outlet to have one set of dates, which is proved of every search that's read, and is kept by booking or dropping an outlet and by taking a smaller search (address.stet).
-- In any address, the seconds, countries, outlets and dates that are given are read in full or left blank (address.stet). Noticing a link that's cut off, or has lost a field, is only tested. A change that leaves a whole link, such as another digit in a date, can't be noticed, so each screen of results says what it was cleared for.
+- A search comes back from its link with the same words, seconds, countries, outlets and dates, even if it's unfinished. Only the order of its lists, and repeats in them, can change. This assumes one set of dates for each outlet, which is proved to hold after reading a link, ticking or unticking an outlet, or taking a smaller search (address.stet).
+- The seconds, countries, outlets and dates in a link are each read in full or left blank (address.stet). Noticing that one of the page's own links is cut off, or has lost a field, is only tested. A changed digit in a date isn't noticed, and nor is a field that a short link has lost. So each screen of results says what it was cleared for.
 - A search is accepted exactly when it's complete. It's then checked for each of its countries on each of its outlets, over that outlet's dates, and for nothing else (search.stet).
 
 **Clearance**
 
-- The permissions found missing in a window or a cut are exactly the requested countries, outlets and days that, in some second of the material there, no archive agreement or signed recorded one covers (days.stet, rights.stet, shortfalls.stet). That each is listed and counted only once is only tested.
-- A second is found cleared, with sound or muted, exactly when the rules say so. So is a cut, and one that has no clip is never cleared (clearance.stet, cuts.stet). Looking up a saved cut's clip is only tested.
+- Material is found to lack a wanted country, outlet and day exactly when one of its seconds in the window or cut has no agreement for them, from the archive or recorded and signed (days.stet, rights.stet, shortfalls.stet). That each is listed and counted just once is only tested.
+- A second is found cleared, with sound or muted, exactly when the rules say so. So is a cut, and one that has no clip is never cleared (clearance.stet, cuts.stet).
 - An offered stretch never airs material that has no signed paperwork, that lapses on a wanted day, or that has no signed agreement for a wanted country and outlet. Asking for more countries, outlets or days never clears a cut that was blocked (harms.stet).
-- The material that's found for the sheet is exactly what a cut airs. The agreements to cite are exactly those that permit some wanted country, outlet and day in a second of their material that the cut airs, and for a cleared cut they alone are enough to clear it (cuts.stet, rights.stet, harms.stet). Their order, and putting them into rows, are only tested.
+- The material that's found for the sheet is exactly what a cut airs. An agreement is picked to be cited exactly when it permits some wanted country, outlet and day in a second of its material that the cut airs. Those alone are enough to clear a cleared cut (cuts.stet, rights.stet, harms.stet). Their order is only tested.
 
 **Recorded agreements**
 
-- Whatever is in the register, everything aired in a cleared second has, for each wanted country, outlet and day, an archive agreement or a signed one that's for that clip, material, second, country, outlet and day (harms.stet). Each entry is joined to its own material, and to no other (register.stet).
-- Recording adds one entry at the end and changes no other, and adding entries never blocks a cut that was cleared. Removing one gives just the clips that a register without it would give, and the answers are worked out from those (register.stet, harms.stet). That every screen uses those clips is only tested.
-- A draft is accepted exactly when it passes the checks above, and then has just the terms that were typed (drafts.stet). Reading a time, spotting a space and telling whether a reference is taken are only tested.
-- An edit that's accepted has passed the same checks, and changes only its own entry, in its place. A refusal changes nothing. Undo puts the entry back and changes no other, unless its material has reused the reference (register.stet). Where Undo puts it, and that a good edit is accepted, are only tested.
+- Whatever is in the register, everything aired in a cleared second has an agreement for each wanted country, outlet and day. It's either the archive's, or a signed one for that very clip, material and second (harms.stet). A recorded agreement is joined only to the material that it names (register.stet).
+- Recording adds one agreement at the end, changes no other, and never blocks a cut that was cleared. Removing one leaves the clips as if it had never been recorded (register.stet, harms.stet).
+- A new agreement is accepted exactly when it passes the checks under "The rules", and then has just the terms that the form handed over (drafts.stet). Those checks accept any year, so a year that's typed as 27 is the year 27.
+- An edit that's accepted has passed the same checks, and changes only its own agreement, in its place. A refusal changes nothing. Undo puts the agreement back and changes no other, or does nothing if it finds the reference reused (register.stet).
+- These parts are only tested: reading a time such as 1:04, spotting a space, telling whether a reference is taken or reused, finding the material to check an edit against, accepting a good edit, and where Undo puts an agreement.
 
 **Spare seconds**
 
@@ -106,10 +109,10 @@ These hold for any clips, agreements and search, whenever the call returns. The 
 
 - It has just the clips that match the words (shortlist.stet). Whether a clip matches is only tested.
 - A clip is ready exactly when it has a long enough cleared stretch, and ready if muted exactly when it has one only without its sound. The stretch that's offered is cleared throughout, and none is longer with the same sound. Such a clip opens on a cut that's cleared and long enough (verdicts.stet, cuts.stet).
-- A miss names at least one blocker, and its blockers are exactly the material that its window would air in a second that lacks permission, muted or not as the miss is counted. No window of logged footage of that length has fewer, with its sound or muted. So a miss is near exactly when some such window has one or two. A clip is called too short only if it lacks that much logged footage in one piece (verdicts.stet, shortlist.stet).
-- A clip is never out of reach if all but two pieces of material are permitted in some long enough cut of logged footage, with its sound or muted. A muted miss blames only what's seen (harms.stet).
-- A miss is counted muted only if every window needs more permissions with sound. It opens on its window, muted just when it's counted so (verdicts.stet, cuts.stet).
-- A smaller search asks for nothing new, and gives up exactly the countries, outlets or days that it names, or else only seconds. It never offers to drop a country or an outlet that wasn't asked for, and a shorter length is at least half of the wanted one (compromises.stet). Putting its label into words is only tested.
+- A miss names at least one blocker. Its blockers are exactly the material that its window would air without permission. No other window of logged footage of that length has fewer, with sound or muted (verdicts.stet).
+- A miss is near exactly when some such window needs just one or two permissions. So a clip is never out of reach if two would clear a long enough cut. It's called too short only if it lacks that much logged footage in one piece (shortlist.stet, harms.stet, verdicts.stet).
+- A miss is counted muted only if every window needs more permissions with sound, and it then blames only what's seen. It opens on its window, muted just when it's counted so (verdicts.stet, harms.stet, cuts.stet).
+- A smaller search asks for nothing new, and gives up exactly the countries, outlets or days that it names, or else only seconds. It never offers to drop a country or an outlet that wasn't asked for, and a shorter length is at least half of the wanted one (compromises.stet). That any is offered at all is only tested.
 
 ## What's checked at run time
 
@@ -119,13 +122,13 @@ A smaller search is a guess, which is checked on every call by judging the clip 
 
 - Matching words and ordering the results.
 - Choosing between windows that have equally few blockers: the fewest days missing, and then the earliest. This is compared with a slow model, on generated clips.
-- That the form makes the edit that was meant, and that the browser keeps the link. Generated edits are made on the page and compared with a model. The presets and the advice for an unfinished search have examples. A test sees which term is marked as chosen, but its color has only been checked in pictures.
+- That the search form makes the edit that was meant, and that the browser keeps the link. Generated edits are made on the page and compared with a model. The presets and the advice for an unfinished search have examples. A test sees which term is marked as chosen, but its color has only been checked in pictures.
 - All that's drawn or put into words: timelines, calendars, sentences, the letter and the sheet. Tests read these back, and compare them with answers worked out by hand.
 - That every cut in a readable saved list is counted, listed and on the sheet, whatever has become of its clip.
 - That a list that can't be read is reported, and is left alone until a cut is kept.
 - How the agreement form starts, which seconds the Permissions section goes by, and that the register lists every entry.
 - That saved agreements which can't be read are reported, count for nothing, and are left alone until one is recorded.
-- Trimming, coming back to a trim, playing, saving cuts and agreements, remembering the switch, Undo, using two tabs, and fitting a phone. Tests see that cuts and agreements are saved where a crash can't take them, but killing the browser has only been tried by hand, with cuts.
+- Trimming, coming back to a trim, playing, saving cuts and agreements, remembering the switch, Undo, using two tabs, and fitting a phone. Tests see that cuts and agreements are saved where a crash can't take them, but killing the browser has only been tried by hand.
 
 Verdicts on the archive are also compared with a slow model that looks up each day by itself. So are the misses, missing days, spare seconds and sheets of generated clips with recorded agreements, second by second.
 
