@@ -38,3 +38,39 @@ These could hurt a user, but are deliberate, or could fairly be wanted.
 - Double clicks on Save, Add and Remove. Editing and removing in a sorted table, several Undos, and two tabs editing one agreement. An agreement whose material has another title. A cut list on a phone.
 - Saved cuts and agreements that were cut short and then put back. Full storage, where the page says that it couldn't save. Killing the browser, which lost no cut, agreement or switch.
 - Size. With 52 one-day agreements on one material, all for the same seconds, the results for every country and outlet take under a second. With 100, each for different seconds, they take 12 s, and a list and sheet of 300 cuts of that clip take 70 s. I don't count that as a register that a producer would have.
+
+## 8 January 2027, again, at 63f8209
+
+I looked where the review above didn't: a clip's screen, the country field, touch, and the browser's history. I found three small bugs, all in the controls, and no wrong verdict for the search and cut that were on screen. The code hasn't changed, so that review's bugs and questions are still open. Everything here was seen on the released site in Chromium.
+
+### Bugs, worst first
+
+1. **Typing "Den" and pressing Enter adds Sweden.**
+   - Input: open `/?in=FI&on=streaming`, type `Den` in the country field, and press Enter.
+   - Right answer: Denmark, whose name begins that way. "First ship through the ice" is then ready only if muted, as it is after `Denm`.
+   - What it did: it listed Sweden first, added it, and called that clip ready to air with its music, which has no streaming permission in Denmark. The agreement form does the same: on `/?in=NO&page=saimaa`, `Den` and Enter twice saved a signed agreement for Norway and Sweden. Both do show Sweden, so a producer who looks will notice.
+2. **Scrolling on a phone trims the cut.**
+   - Input: with touch emulated on a screen 390 pixels wide, open "Morning at the old wharf". Swipe straight up to reach the verdict, starting in the middle of the Trim line, away from both handles.
+   - Right answer: the page scrolls, and the cut stays at 0:14–0:46, since the finger never moved sideways.
+   - What it did: the page scrolled, and the cut became 0:14–0:31, "Cleared, but 3 s short". From near the line's right end it became 0:14–0:58, "Not cleared". Back leaves the clip, so it doesn't undo the trim.
+3. **A country's name with a space after it isn't found.** A phone's keyboard often adds one.
+   - Input: type `Germany` and a space in the country field, and press Enter.
+   - Right answer: Germany is added. The words, a reference and a licensor all allow outer spaces.
+   - What it did: it said "No matches", and went on clearing clips without Germany.
+
+### For the owner to decide
+
+- **Should Back undo a change to the search?** Keep the opening cut of "Night shift at the container port", go to the cut list, and add Germany. It says "0 of 1 cut cleared". Press Back to trim the cut, and Germany has gone: the clip says "Cleared to air", and the list and the sheet then say Cleared too. Only the form and the "For …" line show why.
+- **Should "All Nordic" drop the other countries?** With Norway and Germany chosen, it gives the seven Nordic countries and takes Germany away. A producer may have meant to add them.
+- **Should the agreement form ask before it's thrown away?** Back or Escape loses what was typed, and Forward doesn't bring it back. A click outside the form is already guarded against.
+- **Should every failed save be reported?** With storage full or blocked, the first cut and the first agreement each bring a notice. Once that's dismissed, more are taken with no notice, and the register still says "They’re kept in this browser".
+- **Should playing follow a new trim?** On `/?page=0_20_kept_bergen`, press Play and then "Longest cleared stretch". The cut becomes 0:14–0:46, but it plays on through the uncleared seconds before that. The lamp does say that they aren't cleared.
+
+### What I tried
+
+- A clip's screen, against a model of my own that looks up each second and day. I drew 130 screens, each with its own search, register, trim and sound. The verdict, the lamp at every second, the tracks, 387 tabs of permissions, 1,703 calendar lines, 160 letters and 54 agreements saved as the form offered them all agreed.
+- Hundreds of quick changes by a held key or a dragged handle, after which the address caught up. Back and Forward through the results' links, and a search that's made unfinished and then finished while a clip is open.
+- A tab that was frozen, or left and returned to by Back, while another removed or restored an agreement. Both caught up. Two tabs that keep a cut within 5 ms of each other lose one of the two, but not at 20 ms, so I don't count that.
+- Cuts saved by the build before 0f3849e, which carry over and stay removed. Storage that's full and then freed, which lost nothing. Two far-off time zones.
+- Removing the only row of a table's last page, eight Undos on offer at once, Undo while the form is open, holding Enter on Remove, and double clicks on a country's × and on a smaller search.
+- Invisible and control characters in a reference or a licensor, which leave the register readable. An empty trim at a clip's end, copying the letter, and widths from 320 to 900 pixels.
