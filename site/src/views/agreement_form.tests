@@ -103,3 +103,36 @@ test "another material's reference is accepted, and clears nothing for that mate
   expect tab.count(css("dialog")) == 0 and tab.stored(:unsent, "agreements") is not none
   expect tab.texts(css(".cut h2, .cut b")) == ["Not cleared", "Canal tracking shot"]
 }
+
+test "a year before 1900 is refused, for an edit too, and 1900 itself counts" {
+  set_time_limit(120s)
+  advice = "Give the year in full, from 1900 on."
+  tab = open_tab("/")
+  tab.click("Trawlers run from the storm")
+  tab.click("Record an agreement")
+  tab.click("Signed")
+  for first in ["0027-10-01", "1899-12-31"] {
+    save(tab, "R1", [("First day", first)], is_signed: false)
+    expect tab.texts(css("#refusal")) == [advice] and tab.value("Reference") == "R1"
+    expect form_terms(tab) == "0:11–0:20|{first} 2028-02-29|Television Streaming|Iceland|signed"
+    expect tab.stored(:unsent, "agreements") is none
+  }
+
+  save(tab, "R1", [("First day", "2027-10-01")], is_signed: false)
+  expect tab.texts(css(".extent, .cut h2, .cut li")) == [
+    "Your cut: 0:00–0:20, 20 seconds",
+    "Not cleared",
+    "Long lens on the swell (footage). Not cleared for television and streaming in Iceland "
+      + "from 1 Mar 2027 to 30 Sep 2027.",
+  ]
+
+  saved = tab.stored(:unsent, "agreements")
+  tab.click("Agreements (1)")
+  tab.click("Edit R1 on Long lens on the swell")
+  save(tab, "R1", [("Last day", "0028-02-29")], is_signed: false)
+  expect tab.texts(css("#refusal")) == [advice] and tab.value("Last day") == "0028-02-29"
+  expect tab.stored(:unsent, "agreements") == saved
+  save(tab, "R1", [("First day", "1900-01-01"), ("Last day", "2028-02-29")], is_signed: false)
+  tab.visit("/?page=0_20_kept_reykjavik")
+  expect tab.texts(css(".cut h2")) == ["Cleared to air"]
+}

@@ -168,3 +168,54 @@ test "thirty agreements are all reached, oldest first, in the register and their
   expect (first_page + tab.texts(css("tbody tr > :first-child"))).map(it => Text(it.first_bytes(4)))
     == names
 }
+
+// The form once took any year. This saves R1 from 1 October of the year 27, beside a sound A1.
+fn save_a_short_year(tab: BrowserTab) {
+  tab.click("Trawlers run from the storm")
+  tab.click("Record an agreement")
+  save(tab, "R1", [("First day", "2027-10-01")])
+  tab.visit("/?page=copenhagen")
+  tab.click("Record an agreement")
+  save(tab, "A1")
+  whole = tab.stored(:unsent, "agreements") else panic("nothing was saved")
+  tab.store(:unsent, "agreements", whole.replace(`"first":21092`, `"first":-709393`))
+}
+
+fn verdict(tab: BrowserTab, clip_id: Str) -> List<Text> {
+  tab.visit("/?page=0_20_kept_{clip_id}")
+  tab.texts(css(".cut h2"))
+}
+
+test "a saved agreement with a short year is marked, and clears nothing until it's edited" {
+  tab = open_tab("/")
+  save_a_short_year(tab)
+  expect verdict(tab, "reykjavik") == ["Not cleared"]
+  expect verdict(tab, "copenhagen") == ["Cleared to air"]
+  tab.click("Agreements (2)")
+  expect rows(tab)[0].ends_with("from 1 Oct 0027 to 29 Feb 2028|0:11–0:20|Check the year Signed")
+  expect rows(tab)[1].ends_with("|Signed") and not tab.has_text(css("main"), "couldn’t be read")
+  tab.click("Remove R1 on Long lens on the swell")
+  tab.click("Undo")
+  tab.click("Edit R1 on Long lens on the swell")
+  expect tab.value("First day") == "0027-10-01"
+  save(tab, "R1", [("First day", "2027-03-01")], is_signed: false)
+  expect tab.texts(css(".status")) == ["Signed", "Signed"]
+  expect verdict(tab, "reykjavik") == ["Cleared to air"]
+}
+
+test "one with a short year stays out of the calendar, letter and sheet, but keeps its reference" {
+  tab = open_tab("/?page=0_20_kept_reykjavik&in=NO")
+  tab.click("Add to cut list")
+  tab.visit("/")
+  save_a_short_year(tab)
+  expect citations(tab)[1] == "Long lens on the swell|RV-160 RV-161"
+  tab.visit("/?page=0_20_kept_reykjavik")
+  expect tab.texts(css("#line-tv-iceland > span")) == ["366 days missing"]
+  expect tab.texts(css(".note")) == ["Recorded here · 0:11–0:20 · Signed · Check the year"]
+  tab.click("Draft a request")
+  expect tab.has_text(css(".letter"), "RV-161 (Brimalda Pictures).")
+  tab.click("Close")
+  tab.click("Record an agreement")
+  save(tab, "r1")
+  expect tab.has_text(css("#refusal"), "already has")
+}

@@ -144,6 +144,35 @@ test "a date that's half erased clears nothing, and can be typed again key by ke
   expect tab.texts(css("h1")) == ["5 of 12 clips have 20 seconds you can air"]
 }
 
+test "a short year leaves the search unfinished, even in dates that no outlet goes by" {
+  query = each(
+    "dates=0027-03-01_2028-02-29",
+    "dates=2027-03-01_0028-02-29",
+    "dates=1899-12-31_",
+    "on=tv.streaming_0027-03-01_2028-02-29",
+    "on=tv_2027-03-01_2028-02-29&dates=0027-03-01_2028-02-29",
+  )
+  tab = open_tab("/?{query}")
+  expect tab.texts(css("h1")) == ["Give the year in full, from 1900 on."]
+  expect tab.count(css(".result")) == 0
+}
+
+test "a year can be typed key by key, through the short years on the way" {
+  tab = open_tab("/?dates=0027-03-01_2028-02-29")
+
+  // Measuring moves the test to Chromium, whose date fields have parts.
+  _ = tab.bounding_box("First day")
+  tab.focus("First day")
+  for _ in 0..2 { tab.press("right") }
+  for digit in "2027".chars {
+    expect tab.texts(css("h1")) == ["Give the year in full, from 1900 on."]
+    tab.press("{digit}")
+  }
+
+  expect tab.value("First day") == "2027-03-01"
+  expect tab.texts(css("h1")) == ["3 of 12 clips have 20 seconds you can air"]
+}
+
 type Offset = Int where 0 <= it <= 800
 
 type Edit =
