@@ -1,9 +1,12 @@
 // What would get a broadcaster into trouble, said without reference to how clearance is defined.
+import time { Date }
 import ./clearance { Request }
 import ./clips { Clip, Layer, Sound }
 import ./cuts { Cut }
+import ./drafts { Draft }
 import ./register { Register }
-import ./rights { Showing }
+import ./rights { Agreement, Showing }
+import ./search { Dates, Search }
 import ./shortlist { Finding }
 import ./spans { Span }
 import ./verdicts
@@ -153,6 +156,56 @@ pub proof fn a_record_clears_only_what_was_signed_for(
         and it.recorded.terms.outlets.has(showing.outlet)
         and it.recorded.terms.term.first <= day <= it.recorded.terms.term.last
     }
+}
+
+// A year that was typed as 27 would reach back over days that nobody agreed to.
+const start_of_1900 = Date { year: 1900, month: 1, day: 1 }.day_number()
+
+spec fn is_before_1900(dates: Dates) -> Bool {
+  (dates.first is some(first) and first.year < 1900)
+    or (dates.last is some(last) and last.year < 1900)
+}
+
+spec fn is_from_1900(agreement: Agreement) -> Bool {
+  agreement.term.first >= start_of_1900 and agreement.term.last >= start_of_1900
+}
+
+pub proof fn no_search_has_a_short_year(asked: Search) {
+  claim if asked.request() returns _ {
+    not is_before_1900(asked.dates)
+      and every it in asked.bookings { not (it.own_dates is some(own) and is_before_1900(own)) }
+  }
+}
+
+pub proof fn no_short_year_is_recorded(draft: Draft, clip: Clip, layer: Layer) {
+  claim if draft.read(clip, layer) returns _ { not is_before_1900(draft.dates) }
+}
+
+// However such an agreement came to be on file, every cleared day has another behind it.
+pub proof fn a_short_year_clears_nothing(
+  clip: Clip,
+  request: Request,
+  sound: Sound,
+  cut: Span,
+  layer: Layer,
+  second: Int,
+  showing: Showing,
+  day: Int,
+) {
+  require clearance.is_cleared(clip, request, sound, cut)
+  require clip.layers.has(layer) and layer.is_aired(sound) and layer.is_at(second)
+  require cut.has(second) and request.showings.has(showing) and showing.days.has(day)
+  claim (any it in layer.agreements {
+    is_from_1900(it) and it.permits(showing.country, showing.outlet, day)
+  })
+    or any it in layer.recorded {
+      is_from_1900(it.terms) and it.permits(second, showing.country, showing.outlet, day)
+    }
+}
+
+pub proof fn a_short_year_is_never_cited(cut: Cut, layer: Layer, request: Request) {
+  claim every it in cut.cited(layer, request).agreements { is_from_1900(it) }
+  claim every it in cut.cited(layer, request).recorded { is_from_1900(it.terms) }
 }
 
 pub proof fn recording_blocks_nothing(
