@@ -31,6 +31,7 @@ Where the brief is silent:
 - A term includes both its first day and its last. A cut at 0:14–0:46 is 32 seconds long, and stops just before 0:46.
 - Muting removes music, voices off camera and location sound. Someone who performs on camera can still be seen, and still needs permission.
 - A second with no footage logged isn't cleared. Nor is anything while the search lacks a length, a country, an outlet or valid dates.
+- A first or last day before 1900 leaves the search unfinished, and its century is never guessed. That goes for an outlet's own dates, and for the search's even while every outlet has its own.
 - A field of a link that can't be read in full is left blank, so `in=NO.XX` clears nothing. The same goes for a field or an outlet that's given twice in different ways.
 - The page's own links begin with the words, `q`, and give every field. So a link that has `q` and lacks another field has been damaged, and only its words are kept. In a short link with no `q`, such as `/?in=NO`, the other fields are as in the opening search.
 - "One permission" is one piece of material, however many gaps it has. A near miss has a window of the wanted length that one or two permissions would clear, with its sound or muted.
@@ -48,11 +49,12 @@ For agreements that you record:
 - One clears nothing until it's signed, and nothing beyond its own material in that clip, its seconds, countries, outlets and days. The archive's own cover all of their material, and can't be changed.
 - Recording one never blocks a second that was cleared, and removing it leaves every answer as if it had never been recorded.
 - Agreements piece together second by second. In a window or a cut, material lacks a country, outlet and day if any of its seconds there lacks it. It's still one permission.
-- The Permissions section, its calendar and the letter go by the material's seconds in the present cut, muted or not, or by all its seconds if it has none there. The calendar draws an agreement only if it's for some of those seconds, and only on days that none of them lacks. The letter lists every signed agreement as on record.
+- The Permissions section, its calendar and the letter go by the material's seconds in the present cut, muted or not, or by all its seconds if it has none there. The calendar draws an agreement only if it's for some of those seconds, and only on days that none of them lacks. The letter lists every signed agreement that counts as on record.
 - An unsigned one stays out of the calendar, the letter and the sheet. Wherever the page says what a blocker lacks, it names all of that material's unsigned ones as awaiting signature. "No permission is on record" is said only of material that has no signed agreement at all.
 - The sheet cites a signed one only if it permits some wanted country, outlet and day in a second of its material that the cut airs. These follow the archive's, oldest first. What it cites for a cleared cut is enough to clear it.
 - The form starts unsigned, with the letter's seconds and the first thing that the letter asks for. If nothing is missing, its countries, outlets and days start blank. A time is typed as 1:04 or as 64.
-- It's refused if a field is blank or can't be read, the days or the seconds run backward, or the span leaves the clip or holds none of the material. Outer spaces are dropped. A reference can't contain a space, or repeat one that its material has, whatever its case.
+- It's refused if a field is blank or can't be read, a day is before 1900, the days or the seconds run backward, or the span leaves the clip or holds none of the material. Outer spaces are dropped. A reference can't contain a space, or repeat one that its material has, whatever its case.
+- One that's already saved with a day before 1900 clears nothing, and stays out of the calendar, the letter and the sheet. It's marked "Check the year" in the register and its material's table, and keeps its reference, until it's edited or removed. The others still count.
 - The register is oldest first, and opens even while the search is unfinished. An edit and an Undo both keep an agreement's place. Undo does nothing, and says so, if the reference has since been reused on that material. An edit is refused if another tab has changed or removed the agreement meanwhile.
 - They're saved in your browser, and never go in a link. One whose clip or material has left the archive stays in the register, clears nothing, and can only be removed.
 - If any part of what's saved can't be read, none counts, and every screen says so. That includes one with no reference, licensor, country or outlet. Only recording one replaces what's saved, and until then an Undo does nothing.
@@ -86,16 +88,17 @@ They're about the answers that the rules give. The rest is only tested: reading 
 
 **Clearance**
 
-- Material is found to lack a wanted country, outlet and day exactly when one of its seconds in the window or cut has no agreement for them, from the archive or recorded and signed (days.stet, rights.stet, shortfalls.stet). That each is listed and counted just once is only tested.
+- Material is found to lack a wanted country, outlet and day exactly when one of its seconds in the window or cut has no agreement for them, from the archive or recorded and signed, that starts in 1900 or later (days.stet, rights.stet, shortfalls.stet). That each is listed and counted just once is only tested.
 - A second is found cleared, with sound or muted, exactly when the rules say so. So is a cut, and one that has no clip is never cleared (clearance.stet, cuts.stet).
 - An offered stretch never airs material that has no signed paperwork, that lapses on a wanted day, or that has no signed agreement for a wanted country and outlet. Asking for more countries, outlets or days never clears a cut that was blocked (harms.stet).
+- No search or new agreement is accepted with a day before 1900. An agreement that's on file with one clears nothing and is never picked to be cited, whether it's the archive's or recorded. No day from 1900 on is refused in this way (harms.stet). Marking it, and leaving it out of the letter, are only tested.
 - The material that's found for the sheet is exactly what a cut airs. An agreement is picked to be cited exactly when it permits some wanted country, outlet and day in a second of its material that the cut airs. Those alone are enough to clear a cleared cut (cuts.stet, rights.stet, harms.stet). Their order is only tested.
 
 **Recorded agreements**
 
 - Whatever is in the register, everything aired in a cleared second has an agreement for each wanted country, outlet and day. It's either the archive's, or a signed one for that very clip, material and second (harms.stet). A recorded agreement is joined only to the material that it names (register.stet).
 - Recording adds one agreement at the end, changes no other, and never blocks a cut that was cleared. Removing one leaves the clips as if it had never been recorded (register.stet, harms.stet).
-- A new agreement is accepted exactly when it passes the checks under "The rules", and then has just the terms that the form handed over (drafts.stet). Those checks accept any year, so a year that's typed as 27 is the year 27.
+- A new agreement is accepted exactly when it passes the checks under "The rules", and then has just the terms that the form handed over (drafts.stet).
 - An edit that's accepted has passed the same checks, and changes only its own agreement, in its place. A refusal changes nothing. Undo puts the agreement back and changes no other, or does nothing if it finds the reference reused (register.stet).
 - These parts are only tested: reading a time such as 1:04, spotting a space, telling whether a reference is taken or reused, finding the material to check an edit against, accepting a good edit, and where Undo puts an agreement.
 

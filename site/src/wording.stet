@@ -21,7 +21,7 @@ pub fn clip_name(source: Clip?, cut: Cut) -> Text { source?.title else cut.clip_
 
 pub fn day(number: DayNumber) -> Text {
   date = Date.from_day_number(number)
-  "{date.day} {time.month_names[date.month - 1].first_bytes(3)} {date.year}"
+  "{date.day} {time.month_names[date.month - 1].first_bytes(3)} {date.year.zero_pad(4)}"
 }
 
 pub fn period(run: Days) -> Text {
@@ -32,6 +32,8 @@ pub fn period(run: Days) -> Text {
 pub fn signing(recorded: Recorded) -> Text {
   if recorded.is_signed { "Signed" } else { "Unsigned" }
 }
+
+pub const short_year_mark = "Check the year"
 
 // Gives "a", "a and b" or "a, b and c".
 pub fn series(items: [Text]) -> Text {

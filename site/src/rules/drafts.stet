@@ -24,6 +24,7 @@ pub table Refusal  | reason: Str {
   no_licensor      | "Say who the licensor is."
   no_country       | "Choose at least one country."
   no_outlet        | "Choose at least one outlet."
+  short_year       | days.short_year_advice
   no_date          | "Give both a first day and a last day."
   backward_dates   | "The last day can’t come before the first."
   no_seconds       | "Give both ends of the span as times, such as 0:20."
@@ -58,6 +59,7 @@ spec fn Draft.is_acceptable(self, clip: Clip, layer: Layer) -> Bool {
   reference = unicode.trim(@reference)
   (reference != "" and not has_space(reference) and not is_taken(reference, layer))
     and (unicode.trim(@licensor) != "" and not @countries.is_empty() and not @outlets.is_empty())
+    and not @dates.have_short_year()
     and ((@dates.first, @dates.last) is (some(first), some(last)) and first <= last)
     and (read_second(@from), read_second(@to)) is (some(from), some(to))
     and to <= clip.length
@@ -88,6 +90,7 @@ pub fn Draft.read(self, clip: Clip, layer: Layer) -> Recorded {
   if @countries.is_empty() { fail Refusal.no_country }
   if @outlets.is_empty() { fail Refusal.no_outlet }
 
+  if @dates.have_short_year() { fail Refusal.short_year }
   (some(first), some(last)) = (@dates.first, @dates.last) else fail Refusal.no_date
   term = Days.between(first, last) else fail Refusal.backward_dates
 

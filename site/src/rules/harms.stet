@@ -170,6 +170,12 @@ spec fn is_from_1900(agreement: Agreement) -> Bool {
   agreement.term.first >= start_of_1900 and agreement.term.last >= start_of_1900
 }
 
+// Nor is a real day, from 1900 on, taken for such a slip.
+pub proof fn short_years_end_at_1900(dates: Dates, agreement: Agreement) {
+  claim dates.have_short_year() == is_before_1900(dates)
+  claim agreement.has_short_year() == not is_from_1900(agreement)
+}
+
 pub proof fn no_search_has_a_short_year(asked: Search) {
   claim if asked.request() returns _ {
     not is_before_1900(asked.dates)

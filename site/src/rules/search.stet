@@ -39,8 +39,13 @@ pub table Problem | advice: Str {
   no_length       | "Say how many whole seconds you need, from 1 up."
   no_country      | "Choose at least one country."
   no_outlet       | "Choose at least one outlet."
+  short_year      | days.short_year_advice
   no_date         | "Give both a first day and a last day."
   backward_dates  | "The last day can’t come before the first."
+}
+
+pub fn Dates.have_short_year(self) -> Bool {
+  [@first, @last].any(it => it is some(date) and days.is_in_short_year(date.day_number()))
 }
 
 spec fn Dates.are_complete(self) -> Bool {
@@ -90,11 +95,17 @@ pub spec fn Search.asks_for(self, country: Country, outlet: Outlet, day: Int) ->
   }
 }
 
+// The search's dates count even while every outlet has its own.
+fn Search.has_short_year(self) -> Bool {
+  @dates.have_short_year() or @bookings.any(booking => @dates_of(booking).have_short_year())
+}
+
 spec fn Search.is_complete(self) -> Bool {
   @seconds.to_int() is some(seconds)
     and Length.of(seconds) is not none
     and not @countries.is_empty()
     and not @bookings.is_empty()
+    and not @has_short_year()
     and every booking in @bookings { (booking.own_dates else @dates).are_complete() }
 }
 
@@ -120,6 +131,7 @@ pub fn Search.request(self) -> Request {
 
   seconds = Length.of(@seconds.to_int() else 0) else fail Problem.no_length
   if @countries.is_empty() { fail Problem.no_country }
+  if @has_short_year() { fail Problem.short_year }
   var showings = List<Showing>()
   for booking in @bookings {
     wanted = @dates_of(booking).days()

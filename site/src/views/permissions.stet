@@ -6,7 +6,7 @@ import extra/data_table
 import widgets/tabs
 import ../letter
 import ../rules/clearance { Request }
-import ../rules/clips { Clip, Layer }
+import ../rules/clips { Clip, Layer, Recorded }
 import ../rules/rights { Agreement }
 import ../rules/spans { Span }
 import ../rules/verdicts
@@ -104,9 +104,13 @@ data Row {
 pub Row is fields.Fields
 
 fn rows_of(layer: Layer) -> List<Row> {
-  layer.agreements.map(it => row_of(it, "")) + layer.recorded.map(
-    it => row_of(it.terms, "Recorded here · {wording.span(it.span)} · {wording.signing(it)}")
-  )
+  layer.agreements.map(it => row_of(it, ""))
+    + layer.recorded.map(it => row_of(it.terms, note_on(it)))
+}
+
+fn note_on(recorded: Recorded) -> Text {
+  note = "Recorded here · {wording.span(recorded.span)} · {wording.signing(recorded)}"
+  if recorded.terms.has_short_year() { "{note} · {wording.short_year_mark}" } else { note }
 }
 
 fn row_of(agreement: Agreement, note: Str) -> Row {

@@ -102,6 +102,7 @@ view EntryTable(on.edit: Entry) {
     view cell(row, field) {
       entry = agreement_list.entries.get(row.position) else return
       is_gone = entry.source(archive.all) is none
+      has_short_year = entry.recorded.terms.has_short_year()
       match field {
         "reference" => <div>{row.reference}" "<small>{row.licensor}</small></div>
         "material" => <div>
@@ -110,10 +111,15 @@ view EntryTable(on.edit: Entry) {
             if is_gone { {row.clip} } else { <a href={desk.link(entry.clip_id)}>{row.clip}</a> }
           </small>
         </div>
-        "signing" => if is_gone {
+        "signing" => if is_gone or has_short_year {
           <div>
-            <span class="status danger">"No longer in the archive"</span>
-            " "<small>{row.signing}</small>
+            if is_gone {
+              <span class="status danger">"No longer in the archive"</span>" "
+            }
+            if has_short_year {
+              <span class="status danger">{wording.short_year_mark}</span>" "
+            }
+            <small>{row.signing}</small>
           </div>
         } else {
           <span class="status {if entry.recorded.is_signed { "success" } else { "warning" }}">
