@@ -1,5 +1,6 @@
 import test_tabs { BrowserTab, css, open_tab, role, wait }
 import ./address
+import ./rules/search { Search }
 
 with test_tabs
 
@@ -50,4 +51,98 @@ test "Back is quiet about screens and words, and names the dates after a smaller
   before = tab.address()
   tab.click("Dismiss")
   expect notice(tab) is none and tab.address() == before and tab.value("Last day") == "2028-02-29"
+}
+
+type Edit = country | outlet | seconds | last_day | own_dates | words
+type Step = change(Edit) | other_screen | pasted_link | reload | back | forward | keep | dismiss
+type Steps = List<Step> where it.size <= 6
+
+// Each edit changes its part of the search, whatever that was.
+fn make(tab: BrowserTab, change: Edit, turn: Int) {
+  match change {
+    :country => if tab.is_visible("Remove: Germany") {
+      tab.click("Remove: Germany")
+    } else {
+      add_country(tab, "Germany")
+    }
+    :outlet => tab.click("Cinema")
+    :seconds => tab.type("Seconds in one piece", "{turn + 1}")
+    :last_day => tab.type("Last day", "{2030 + turn}-01-01")
+    :own_dates => tab.click("Own dates for television")
+    :words => tab.type("Footage of", "skagen{" ".repeat(turn + 1)}")
+  }
+}
+
+// A word that the notice needs for each part that differs, and may not have for any other.
+fn parts(a: Search, b: Search) -> List<(Text, Bool)> {
+  own = [a, b].map(it => it.booking(:tv)?.own_dates)
+  [
+    ("seconds", a.seconds != b.seconds),
+    ("germany", a.countries.has(:germany) != b.countries.has(:germany)),
+    ("iceland", a.countries.has(:iceland) != b.countries.has(:iceland)),
+    ("cinema", a.booking(:cinema) != b.booking(:cinema)),
+    ("the dates", a.dates != b.dates),
+    ("television", own[0] != own[1]),
+  ]
+}
+
+// The model goes by the addresses alone. `place` and `last` are positions in the tab's history.
+test "whatever Back or Forward changes is named, until it's kept, dismissed or changed again" (
+  first: Edit,
+  drawn: Steps,
+) {
+  set_time_limit(120s)
+  start = "/?q=skagen&s=20&in=NO&on=tv&dates=2027-03-01_2028-02-29"
+  tab = open_tab(start)
+  var place = 0, last = 0, had: Search? = none
+  opening: List<Step> = [:other_screen, :change(first), :back]
+  for turn, step in opening + drawn {
+    from = tab.address()
+    (before, page) = (address.read(from), from.cut_text("page=").1 else "")
+    var is_new_entry = false
+    match step {
+      :change(change) => {
+        make(tab, change, turn)
+        is_new_entry = change == :words and page != ""
+      }
+      :other_screen => {
+        tab.click(if page == "cuts" { "Agreements (0)" } else { "Cut list (0)" })
+        is_new_entry = true
+      }
+      :pasted_link => {
+        tab.visit(start.replace("in=NO", "in=NO.IS").replace("s=20", "s={turn + 50}"))
+        is_new_entry = true
+      }
+      :reload => tab.reload()
+      :back => if place > 0 {
+        tab.back()
+        place -= 1
+      }
+      :forward => if place < last {
+        tab.forward()
+        place += 1
+      }
+      :keep => if had is some(kept) {
+        tab.click("Keep my search")
+        expect tab.address() == "{address.link(Search { ..kept, words: before.words }, page)}"
+      }
+      :dismiss => if had is not none {
+        tab.click("Dismiss")
+        expect tab.address() == from
+        had = none
+      }
+    }
+
+    if is_new_entry { (place, last) = (place + 1, place + 1) }
+    after = address.read(tab.address())
+    if parts(before, after).any(it => it.1) {
+      had = if step is :back | :forward { before } else { none }
+    }
+
+    expect (notice(tab) is none) == (had is none)
+    said = (notice(tab) else "").lower_ascii()
+    for (word, differs) in parts(had else after, after) {
+      expect (word, said.contains(word)) == (word, differs)
+    }
+  }
 }
