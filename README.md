@@ -44,6 +44,12 @@ Where the brief is silent:
 - An outlet can have its own dates, and forgets them when it's unticked.
 - A term's button, such as "1 year", looks chosen while the dates span just that term.
 
+For Back and Forward:
+
+- They restore the search that goes with the address. If that changes the seconds, countries, outlets or dates, a notice says "The search has changed" and names what differs. That includes an outlet's own dates, and going back from a link that was pasted into the same tab.
+- "Keep my search" puts back those that you had just before the move. The screen, the trim and the words stay as they are.
+- The notice stays in view, even after a reload, until it's used or dismissed, or the seconds, countries, outlets or dates change again. Words neither bring it nor end it.
+
 For agreements that you record:
 
 - One clears nothing until it's signed, and nothing beyond its own material in that clip, its seconds, countries, outlets and days. The archive's own cover all of their material, and can't be changed.
@@ -84,6 +90,7 @@ They're about the answers that the rules give. The rest is only tested: reading 
 
 - A search comes back from its link with the same words, seconds, countries, outlets and dates, even if it's unfinished. Only the order of its lists, and repeats in them, can change. This assumes one set of dates for each outlet, which is proved to hold after reading a link, ticking or unticking an outlet, or taking a smaller search (address.stet).
 - The seconds, countries, outlets and dates in a link are each read in full or left blank (address.stet). Noticing that one of the page's own links is cut off, or has lost a field, is only tested. A changed digit in a date isn't noticed, and nor is a field that a short link has lost. So each screen of results says what it was cleared for.
+- When a move by Back or Forward changes the seconds, or any country, outlet or day that's asked for, the search that it replaced is held for the notice (trails.stet). Telling such a move from any other, and all that the notice says and does, are only tested.
 - A search is accepted exactly when it's complete. It's then checked for each of its countries on each of its outlets, over that outlet's dates, and for nothing else (search.stet).
 
 **Clearance**
@@ -126,6 +133,7 @@ A smaller search is a guess, which is checked on every call by judging the clip 
 - Matching words and ordering the results.
 - Choosing between windows that have equally few blockers: the fewest days missing, and then the earliest. This is compared with a slow model, on generated clips.
 - That the search form makes the edit that was meant, and that the browser keeps the link. Generated edits are made on the page and compared with a model. The presets and the advice for an unfinished search have examples. A test sees which term is marked as chosen, but its color has only been checked in pictures.
+- The notice of a changed search. Generated edits, moves and reloads are compared with a model. Pasted links, full storage and a phone have examples.
 - All that's drawn or put into words: timelines, calendars, sentences, the letter and the sheet. Tests read these back, and compare them with answers worked out by hand.
 - That every cut in a readable saved list is counted, listed and on the sheet, whatever has become of its clip.
 - That a list that can't be read is reported, and is left alone until a cut is kept.
@@ -137,6 +145,6 @@ Verdicts on the archive are also compared with a slow model that looks up each d
 
 ## The code
 
-In site/src, rules/ has the rules, archive/ the data, pictures/ the drawn footage and views/ the screens. desk.stet holds the search, address.stet its link, trims.stet a trim's part of that, cut_list.stet the saved cuts and their switch, and agreement_list.stet the recorded agreements. The longer proofs are in a proofs/ folder beside their module.
+In site/src, rules/ has the rules, archive/ the data, pictures/ the drawn footage and views/ the screens. desk.stet holds the search, address.stet its link, trims.stet a trim's part of that, search_notice.stet what Back and Forward did to it, cut_list.stet the saved cuts and their switch, and agreement_list.stet the recorded agreements. The longer proofs are in a proofs/ folder beside their module.
 
 The page uses Stet's look, icons, data table, MultiSelect, range slider, tabs, dialog, toasts and tooltips. It leaves out extra/panes, since the search form gains nothing from being resized, and shortcuts, since there are few commands and the keyboard reaches them all. The results are cards and not a data table, because each is mostly a picture and a timeline, and the rules fix their order.

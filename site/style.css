@@ -70,6 +70,10 @@ main {
 /* A reference or a licensor is typed by hand, and may be of any length. */
 :is(.blockers, .standing, .letter, .toast, .wrap) { overflow-wrap: anywhere }
 
+/* The notice of a changed search can be long, so its buttons go under it. */
+.toast[data-kind="warning"] { flex-wrap: wrap; justify-content: end }
+.toast[data-kind="warning"] > span { flex-basis: 100% }
+
 .lead { display: grid; justify-items: start; gap: .5rem }
 .purpose { color: var(--muted-foreground) }
 .lead h1:focus { outline: none }

@@ -4,6 +4,7 @@ import widgets/tooltips
 import ./agreement_list
 import ./cut_list
 import ./desk
+import ./search_notice
 import ./trims
 import ./views/clip_page { ClipPage }
 import ./views/cuts_page { CutsPage }

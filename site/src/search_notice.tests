@@ -53,8 +53,75 @@ test "Back is quiet about screens and words, and names the dates after a smaller
   expect notice(tab) is none and tab.address() == before and tab.value("Last day") == "2028-02-29"
 }
 
+test "keeping the search leaves a suggested cut where it is, and the words as they now are" {
+  tab = open_tab("/?page=bergen&on=tv")
+  tab.type("Footage of", "whale")
+  tab.click("Streaming")
+  tab.back()
+  expect notice(tab) == "Streaming is no longer in it."
+  tab.click("Keep my search")
+  expect tab.texts(css(".extent, .cut h2")) == ["Your cut: 0:00–0:46, 46 seconds", "Not cleared"]
+  expect tab.value("Footage of") == "harbor"
+}
+
+// Chromium puts a few pages aside to be woken, and has to load the older ones again.
+test "a pasted link brings no notice, but Back and Forward between such links do" {
+  set_time_limit(120s)
+  tab = open_tab("/?s=1&page=cuts")
+  for seconds in 2..=9 {
+    tab.visit("/?s={seconds}&page=cuts")
+    expect notice(tab) is none
+  }
+
+  for seconds in reverse 1..=8 {
+    tab.back()
+    expect notice(tab) == "The seconds are now {seconds}, and were {seconds + 1}."
+  }
+
+  tab.forward()
+  expect notice(tab) == "The seconds are now 2, and were 1."
+  tab.click("Keep my search")
+  expect tab.value("Seconds in one piece") == "1" and notice(tab) is none
+}
+
+test "the notice is for its own tab, and comes even if nothing can be saved" {
+  (tab, other) = (open_tab("/?page=cuts"), open_tab("/?page=cuts&in=NO"))
+  tab.set_storage_full(each(false, true))
+  tab.click("Agreements (0)")
+  add_country(tab, "Germany")
+  other.click("Cinema")
+  tab.back()
+  expect tab.count(css(".toast")) == 1 and notice(tab) == "Germany is no longer in it."
+  expect notice(other) is none
+  tab.forward()
+  expect notice(tab) == "Germany is now in it."
+  tab.click("Dismiss")
+  expect notice(tab) is none
+}
+
+test "a long notice is all in view on a phone, however far down Back lands" {
+  set_time_limit(120s)
+  tab = open_tab("/?on=tv_2027-03-05_2027-03-05.streaming")
+  tab.click("Last light on the breakwater")
+  tab.click("Scandinavia")
+  tab.click("5 years")
+  for change in [Edit.country, :outlet, :seconds, :own_dates] { make(tab, change, 0) }
+  tab.resize(390, 700)
+  tab.back()
+  expect tab.bounding_box(css(".masthead")).y < -700.0
+  expect notice(tab)
+    == "The seconds are now 20, and were 1. "
+      + "Germany and Cinema are no longer in it. Finland and Iceland are now in it. "
+      + "The dates are now 1 Mar 2027 to 29 Feb 2028, and were 1 Mar 2027 to 29 Feb 2032. "
+      + "Television now has its own dates, 5 Mar 2027 to 5 Mar 2027."
+  for box in tab.bounding_boxes(css(".toast, .toast button")) {
+    expect box.x >= 0.0 and box.x + box.width <= 390.0
+    expect box.y >= 0.0 and box.y + box.height <= 700.0
+  }
+}
+
 type Edit = country | outlet | seconds | last_day | own_dates | words
-type Step = change(Edit) | other_screen | pasted_link | reload | back | forward | keep | dismiss
+type Step = change(Edit) | other_screen | reload | back | forward | keep | dismiss
 type Steps = List<Step> where it.size <= 6
 
 // Each edit changes its part of the search, whatever that was.
@@ -79,7 +146,6 @@ fn parts(a: Search, b: Search) -> List<(Text, Bool)> {
   [
     ("seconds", a.seconds != b.seconds),
     ("germany", a.countries.has(:germany) != b.countries.has(:germany)),
-    ("iceland", a.countries.has(:iceland) != b.countries.has(:iceland)),
     ("cinema", a.booking(:cinema) != b.booking(:cinema)),
     ("the dates", a.dates != b.dates),
     ("television", own[0] != own[1]),
@@ -92,8 +158,7 @@ test "whatever Back or Forward changes is named, until it's kept, dismissed or c
   drawn: Steps,
 ) {
   set_time_limit(120s)
-  start = "/?q=skagen&s=20&in=NO&on=tv&dates=2027-03-01_2028-02-29"
-  tab = open_tab(start)
+  tab = open_tab("/?q=skagen&s=20&in=NO&on=tv&dates=2027-03-01_2028-02-29")
   var place = 0, last = 0, had: Search? = none
   opening: List<Step> = [:other_screen, :change(first), :back]
   for turn, step in opening + drawn {
@@ -107,10 +172,6 @@ test "whatever Back or Forward changes is named, until it's kept, dismissed or c
       }
       :other_screen => {
         tab.click(if page == "cuts" { "Agreements (0)" } else { "Cut list (0)" })
-        is_new_entry = true
-      }
-      :pasted_link => {
-        tab.visit(start.replace("in=NO", "in=NO.IS").replace("s=20", "s={turn + 50}"))
         is_new_entry = true
       }
       :reload => tab.reload()

@@ -153,6 +153,8 @@ pub proof fn a_request_is_what_was_asked_for(
   }
 }
 
+pub fn Search.with_words(self, words: Str) -> Search { Search { ..self, words } }
+
 pub fn Search.booking(self, outlet: Outlet) -> Booking? {
   @bookings.first_where(booking => booking.outlet == outlet)
 }
