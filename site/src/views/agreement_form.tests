@@ -136,3 +136,11 @@ test "a year before 1900 is refused, for an edit too, and 1900 itself counts" {
   tab.visit("/?page=0_20_kept_reykjavik")
   expect tab.texts(css(".cut h2")) == ["Cleared to air"]
 }
+
+test "typing Den and Enter adds Denmark to an agreement" {
+  tab = open_tab("/?in=NO&page=saimaa")
+  tab.click("Record an agreement")
+  tab.type(css("dialog [role=combobox]"), "Den")
+  tab.press("enter")
+  expect form_terms(tab).ends_with("|Norway Denmark|unsigned")
+}

@@ -13,6 +13,21 @@ test "dropping Iceland clears the clip that lacked it, and adding it blocks that
   expect tab.count(css(".group-near_miss #clip-reykjavik")) == 1
 }
 
+test "typing Den and Enter adds Denmark, and never Sweden" {
+  tab = open_tab("/?in=FI&on=streaming")
+  for typed in ["Den", "den"] {
+    tab.type("Add a country", typed)
+    tab.press("enter")
+    expect address.read(tab.address()).countries == [:denmark, :finland]
+  }
+
+  expect tab.count(css(".group-if_muted #clip-helsinki")) == 1
+  tab.type("Add a country", "i")
+  expect tab.texts(role(:option)) == ["Iceland", "Ireland"]
+  tab.type("Add a country", "land")
+  expect tab.count(role(:option)) == 0
+}
+
 test "ending the day before a gap clears a clip, and ending on it doesn't" {
   tab = open_tab("/")
   tab.type("Last day", "2027-08-31")
