@@ -28,6 +28,38 @@ test "typing Den and Enter adds Denmark, and never Sweden" {
   expect tab.count(role(:option)) == 0
 }
 
+// Some letters of a country's name, which are often its first.
+data Typing { country: Country, from: u8?, size: u8, is_upper: Bool }
+
+fn Typing.text(self) -> Text {
+  name = if @is_upper { @country.label.upper_ascii() } else { @country.label.lower_ascii() }
+  rest = name[Int(@from else 0) % name.size..]
+  rest[..1 + Int(@size) % rest.size].utf8_lossy()
+}
+
+test "typing offers just the countries that begin that way, and Enter adds the first" (
+  is_agreement: Bool,
+  typings: [Typing; 2],
+) {
+  tab = open_tab("/?in=NO&page=saimaa")
+  if is_agreement { tab.click("Record an agreement") }
+  form = if is_agreement { "dialog" } else { "aside" }
+  var chosen: List<Text> = ["Norway"]
+  for typed in typings.map(it => it.text()) {
+    offered = Country.all
+      .map(it => Text(it.label))
+      .filter(
+        name => not chosen.has(name) and name.first_bytes(typed.size).equals_no_case_ascii(typed)
+      )
+    tab.type(css("{form} [role=combobox]"), typed)
+    expect tab.texts(role(:option)) == offered
+    tab.press("enter")
+    if offered.first() is some(name) { chosen.push(name) }
+    chips = tab.texts(css("{form} .chip")).map(it => Text(it.replace("×", "").trim()))
+    expect Set.of(chips) == Set.of(chosen)
+  }
+}
+
 test "ending the day before a gap clears a clip, and ending on it doesn't" {
   tab = open_tab("/")
   tab.type("Last day", "2027-08-31")
