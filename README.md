@@ -28,6 +28,7 @@ From the brief:
 Where the brief is silent:
 
 - Each word has to be somewhere in a clip's title, place, year, keywords or material, even inside a longer word. Case, accents and punctuation don't count, and every clip matches "footage".
+- A country is found by the start of its name, whatever the case, in the search and in an agreement. Enter adds the first that's offered.
 - A term includes both its first day and its last. A cut at 0:14–0:46 is 32 seconds long, and stops just before 0:46.
 - Muting removes music, voices off camera and location sound. Someone who performs on camera can still be seen, and still needs permission.
 - A second with no footage logged isn't cleared. Nor is anything while the search lacks a length, a country, an outlet or valid dates.
@@ -133,6 +134,7 @@ A smaller search is a guess, which is checked on every call by judging the clip 
 - Matching words and ordering the results.
 - Choosing between windows that have equally few blockers: the fewest days missing, and then the earliest. This is compared with a slow model, on generated clips.
 - That the search form makes the edit that was meant, and that the browser keeps the link. Generated edits are made on the page and compared with a model. The presets and the advice for an unfinished search have examples. A test sees which term is marked as chosen, but its color has only been checked in pictures.
+- Finding a country by typing, on generated pieces of their names.
 - The notice of a changed search. Generated edits, moves and reloads are compared with a model. Pasted links, full storage and a phone have examples.
 - All that's drawn or put into words: timelines, calendars, sentences, the letter and the sheet. Tests read these back, and compare them with answers worked out by hand.
 - That every cut in a readable saved list is counted, listed and on the sheet, whatever has become of its clip.

@@ -54,7 +54,7 @@ pub view Countries(chosen: [Country], on.choose: List<Country>) {
       aria-label="Add a country"
       placeholder="Add…"
       chosen={chosen.map(option)}
-      options={Country.all.filter(it => text_search.contains(it.label, @typed)).map(option)}
+      options={Country.all.filter(it => begins_with(it, @typed)).map(option)}
       on.search={@typed = value}
       on.change={on.choose(value.filter_map(it => Country.from_name(it.value)))}
     />
@@ -71,6 +71,11 @@ pub view Countries(chosen: [Country], on.choose: List<Country>) {
       </button>
     </div>
   </fieldset>
+}
+
+// Enter adds the first that's offered, so "Den" mustn't find Sweden.
+fn begins_with(country: Country, typed: Str) -> Bool {
+  text_search.fold(country.label).starts_with(text_search.fold(typed))
 }
 
 fn option(country: Country) -> Option { Option { value: country.name, label: country.label } }
