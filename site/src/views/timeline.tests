@@ -43,3 +43,51 @@ test "swiping up from the Trim line scrolls the page, and dragging a handle side
   tab.finger_up()
   expect cut(tab) == "0:14–0:35, 21 seconds" and tab.address().ends_with("page=14_35_kept_bergen")
 }
+
+test "no swipe that scrolls ever changes the cut, wherever it starts and however it leans" {
+  set_time_limit(120s)
+  swipes: List<List<(Int, Int)>> = [
+    [(0, -60)], [(0, 60)], [(30, -60)], [(-59, -60)], [(-60, -60)], [(12, 0), (12, -90)],
+    [(0, -40), (-90, -40)], [(0, -60), (0, 30)],
+  ]
+  offsets = swipes[each(0..swipes.size)]
+  tab = open_phone()
+  for second in [0, 11, 13, 14, 22, 32, 46, 47, 49, 64] {
+    top = top_of_line(tab)
+    slide(tab, second, offsets)
+    during = cut(tab)
+    tab.finger_up()
+    expect top_of_line(tab) != top
+    expect (during, cut(tab)) == ("0:14–0:46, 32 seconds", "0:14–0:46, 32 seconds")
+    expect (tab.value("In"), tab.value("Out"), tab.address()) == ("14", "46", "/?page=bergen")
+    tab.scroll_by(css(line), 0.0, top_of_line(tab) - top)
+  }
+}
+
+test "after a swipe, a drag trims as it goes, and so do a tap, the mouse and the keys" {
+  set_time_limit(120s)
+  tab = open_phone()
+  slide(tab, 32, [(0, -60)])
+  tab.finger_up()
+  match each("drag", "tap", "mouse", "keys") {
+    "drag" => {
+      slide(tab, 13, [(50, 5), (50, -80)])
+      expect cut(tab) == "0:25–0:46, 21 seconds"
+      tab.finger_up()
+    }
+    "tap" => {
+      slide(tab, 23, [])
+      tab.finger_up()
+    }
+    "mouse" => {
+      tab.point_at(css(line), 72.0, 8.0)
+      tab.pointer_down()
+      tab.point_at(css(line), 127.0, 8.0)
+      expect cut(tab) == "0:25–0:46, 21 seconds"
+      tab.pointer_up()
+    }
+    else => for _ in 14..25 { tab.press_in("In", "right") }
+  }
+
+  expect cut(tab) == "0:25–0:46, 21 seconds" and tab.address().ends_with("page=25_46_kept_bergen")
+}
