@@ -30,6 +30,7 @@ Where the brief is silent:
 - Each word has to be somewhere in a clip's title, place, year, keywords or material, even inside a longer word. Case, accents and punctuation don't count, and every clip matches "footage".
 - A country is found by the start of its name, whatever the case, in the search and in an agreement. Enter adds the first that's offered.
 - A term includes both its first day and its last. A cut at 0:14–0:46 is 32 seconds long, and stops just before 0:46.
+- A swipe that scrolls the page never changes the cut, wherever it starts. A finger on the Trim line trims once it has moved sideways, or when it lifts from a tap.
 - Muting removes music, voices off camera and location sound. Someone who performs on camera can still be seen, and still needs permission.
 - A second with no footage logged isn't cleared. Nor is anything while the search lacks a length, a country, an outlet or valid dates.
 - A first or last day before 1900 leaves the search unfinished, and its century is never guessed. That goes for an outlet's own dates, and for the search's even while every outlet has its own.
@@ -141,6 +142,7 @@ A smaller search is a guess, which is checked on every call by judging the clip 
 - That a list that can't be read is reported, and is left alone until a cut is kept.
 - How the agreement form starts, which seconds the Permissions section goes by, and that the register lists every entry.
 - That saved agreements which can't be read are reported, count for nothing, and are left alone until one is recorded.
+- That scrolling leaves the cut alone, with touch emulated in Chromium. No real phone has been tried.
 - Trimming, coming back to a trim, playing, saving cuts and agreements, remembering the switch, Undo, using two tabs, and fitting a phone. Tests see that cuts and agreements are saved where a crash can't take them, but killing the browser has only been tried by hand.
 
 Verdicts on the archive are also compared with a slow model that looks up each day by itself. So are the misses, missing days, spare seconds and sheets of generated clips with recorded agreements, second by second.

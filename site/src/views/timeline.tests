@@ -47,14 +47,16 @@ test "swiping up from the Trim line scrolls the page, and dragging a handle side
 test "no swipe that scrolls ever changes the cut, wherever it starts and however it leans" {
   set_time_limit(120s)
   swipes: List<List<(Int, Int)>> = [
-    [(0, -60)], [(0, 60)], [(30, -60)], [(-59, -60)], [(-60, -60)], [(12, 0), (12, -90)],
-    [(0, -40), (-90, -40)], [(0, -60), (0, 30)],
+    [(0, -60)], [(0, 60)], [(30, -60)], [(55, -60)], [(55, 60)], [(12, 0), (12, -160)],
+    [(0, -40), (90, -40)], [(0, -60), (0, 30)],
   ]
   offsets = swipes[each(0..swipes.size)]
   tab = open_phone()
   for second in [0, 11, 13, 14, 22, 32, 46, 47, 49, 64] {
     top = top_of_line(tab)
-    slide(tab, second, offsets)
+
+    // It leans toward the middle, so that the finger stays on the screen.
+    slide(tab, second, offsets.map(((dx, dy)) => (if second < 32 { dx } else { -dx }, dy)))
     during = cut(tab)
     tab.finger_up()
     expect top_of_line(tab) != top
@@ -62,6 +64,25 @@ test "no swipe that scrolls ever changes the cut, wherever it starts and however
     expect (tab.value("In"), tab.value("Out"), tab.address()) == ("14", "46", "/?page=bergen")
     tab.scroll_by(css(line), 0.0, top_of_line(tab) - top)
   }
+}
+
+test "a swipe up that wobbles, so that the browser doesn't scroll, isn't a trim either" {
+  set_time_limit(120s)
+  tab = open_phone()
+  slide(tab, 22, [(12, 0), (12, -90)])
+  tab.finger_up()
+  expect (cut(tab), tab.address()) == ("0:14–0:46, 32 seconds", "/?page=bergen")
+}
+
+test "a second finger that lands on the line during a scroll leaves the cut alone" {
+  set_time_limit(120s)
+  tab = open_phone()
+  tab.finger_down(css(".tracks"), 200.0, 100.0)
+  tab.finger_move(css(".tracks"), 200.0, 40.0)
+  tab.finger_down(css(line), 150.0, 8.0, finger: 2)
+  tab.finger_move(css(line), 150.0, -40.0, finger: 2)
+  for finger in [2, 1] { tab.finger_up(finger: finger) }
+  expect (cut(tab), tab.address()) == ("0:14–0:46, 32 seconds", "/?page=bergen")
 }
 
 test "after a swipe, a drag trims as it goes, and so do a tap, the mouse and the keys" {
