@@ -31,6 +31,21 @@ test "the brief's own words find its clips, and so does a line copied from a car
   expect ids("black-and-white", :if_muted) == "alesund"
 }
 
+test "a hyphen or an apostrophe inside a word may be left out, but a space may not" {
+  (words, expected) = each(
+    ("timelapse", "abisko"),
+    ("aurora timelapse", "abisko"),
+    ("time-lapse", "abisko"),
+    ("aurora time lapse", "abisko"),
+    ("ferrymans reel", "oslo"),
+    ("ferryman's reel", "oslo"),
+    ("ferryman", "oslo"),
+    ("glaciologists", "ilulissat"),
+    ("oldwharf", ""),
+  )
+  expect archive.all.filter(it => matches(it, words)).map(it => it.id).join(" ") == expected
+}
+
 const marks: List<Text> =
   "\t \u{a0} , . ; : ! ? - – · / & + ( \" ” »".split(' ').list().map(it => Text(it))
 
