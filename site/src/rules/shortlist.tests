@@ -46,6 +46,36 @@ test "a hyphen or an apostrophe inside a word may be left out, but a space may n
   expect archive.all.filter(it => matches(it, words)).map(it => it.id).join(" ") == expected
 }
 
+const inner_marks: List<Text> = ["", "-", "\u{2010}", "\u{2011}", "'", "’", "\u{2bc}"]
+
+test "a word is found whichever marks join its parts, in the archive or as it's typed" (
+  written: [u8; 2],
+  typed: [u8; 2],
+) {
+  [a, b] = written.map(at => inner_marks[Int(at) % inner_marks.size]) else return
+  [c, d] = typed.map(at => inner_marks[Int(at) % inner_marks.size]) else return
+  name = "Jack{a}ø{b}lantern{b} {a}show"
+  plain = samples.clip(9, [])
+  clip = each(
+    Clip { ..plain, title: name },
+    Clip { ..plain, place: name },
+    Clip { ..plain, keywords: name },
+    Clip { ..plain, layers: [Layer { ..unlicensed(:music, 0, 9), title: name }] },
+  )
+  expect matches(clip, "jack{c}o{d}lantern") and matches(clip, "jack o lantern show")
+  expect not matches(clip, "lanternshow") and not matches(clip, "jack{c}o{d}lanterns")
+}
+
+test "every piece of a clip's description finds it, wherever it begins and ends" {
+  for clip in archive.all {
+    for text in [clip.title, clip.place] + clip.layers.map(it => it.title) {
+      for (at, _) in unicode.char_indices(text) {
+        expect matches(clip, text[..at].utf8_lossy()) and matches(clip, text[at..].utf8_lossy())
+      }
+    }
+  }
+}
+
 const marks: List<Text> =
   "\t \u{a0} , . ; : ! ? - – · / & + ( \" ” »".split(' ').list().map(it => Text(it))
 
