@@ -27,7 +27,7 @@ From the brief:
 
 Where the brief is silent:
 
-- Each word has to be somewhere in a clip's title, place, year, keywords or material, even inside a longer word. Case, accents and punctuation don't count, and every clip matches "footage".
+- Each word has to be somewhere in a clip's title, place, year, keywords or material, even inside a longer word. Case, accents and punctuation don't count, and every clip matches "footage". A hyphen or an apostrophe inside a word may be typed or left out, but words that have a space between them in the archive aren't run together.
 - A country is found by the start of its name, whatever the case, in the search and in an agreement. Enter adds the first that's offered.
 - A term includes both its first day and its last. A cut at 0:14–0:46 is 32 seconds long, and stops just before 0:46.
 - A swipe that scrolls the page never changes the cut, wherever it starts. A finger on the Trim line trims once it has moved sideways, or when it lifts from a tap.

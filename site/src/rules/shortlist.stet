@@ -38,12 +38,21 @@ pub proof fn groups_mean_what_they_say(clip: Clip, request: Request) {
   claim (group == :near_miss) == (is_near and not muted and not with_sound)
 }
 
-// Each word has to be somewhere in the clip's description. Punctuation only separates words.
+// Each word has to be somewhere in the clip's description. Punctuation that's typed only separates
+// words, so "time-lapse" and "timelapse" are both found in "timelapse".
 pub fn matches(clip: Clip, words: Str) -> Bool {
   titles = clip.layers.map(layer => layer.title).join(" ")
-  description = "footage {clip.title} {clip.place} {clip.year} {clip.keywords} {titles}"
+  description = closed_up("footage {clip.title} {clip.place} {clip.year} {clip.keywords} {titles}")
   typed = unicode.split_where(words, char => not unicode.is_word_char(char))
-  typed.all(word => text_search.contains(description, word))
+  typed.all(word => text_search.contains(description, closed_up(word)))
+}
+
+// Drops hyphens and apostrophes. Unicode counts the last of these as a letter, so a word that's
+// typed may still hold it.
+fn closed_up(text: Str) -> Text {
+  unicode
+    .split_where(text, char => char is '-' | '\u{2010}' | '\u{2011}' | '\'' | '’' | '\u{2bc}')
+    .join("")
 }
 
 pub fn find(archive: [Clip], words: Str, request: Request) -> List<Finding> {
