@@ -24,6 +24,8 @@ test "typing Den and Enter adds Denmark, and never Sweden" {
   expect tab.count(css(".group-if_muted #clip-helsinki")) == 1
   tab.type("Add a country", "i")
   expect tab.texts(role(:option)) == ["Iceland", "Ireland"]
+  tab.type("Add a country", "n")
+  expect tab.texts(role(:option)) == ["Norway"]
   tab.type("Add a country", "land")
   expect tab.count(role(:option)) == 0
 }
