@@ -81,6 +81,13 @@ While "Spare seconds for dissolves" is on:
 - Where two agreements share days, the calendar draws the later over the earlier, even if they're for different seconds. The table under it lists both.
 - A recorded agreement finds its material by title, so renaming that in the archive makes it "No longer in the archive".
 - The opening search keeps its fixed dates, whatever today's date is.
+- A country's name with a space before or after it isn't found.
+- If the saved switch for spare seconds is damaged while the page is open, it stays on until a reload.
+- The list doesn't say why a cut has no spare seconds.
+- A cut that hasn't been trimmed isn't in the address, so after a change of search a link can open other seconds.
+- Enter saves an agreement despite unmatched text in its country field. Escape or Back discards the form.
+- Undoing the older of two removed cuts first can swap them.
+- With storage full or blocked, only the first failed save of each list is reported.
 
 ## What's proved
 
