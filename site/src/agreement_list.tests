@@ -1,5 +1,6 @@
 import test_tabs { BrowserTab, css, open_tab }
-import ./views/recording { buy_one_day, open_form, save }
+import ./helpers/recording { buy_one_day, open_form, save }
+import ./helpers/tables { table_rows }
 
 with test_tabs
 
@@ -120,7 +121,7 @@ test "one whose clip or material is gone is listed, clears nothing, and can only
   tab.click("All results")
   expect tab.count(css(".group-near_miss #clip-aarhus")) == 1 and not tab.is_visible(notice)
   tab.click("Agreements (1)")
-  expect tab.texts(css("tbody td, tbody th"))[1] == shown
+  expect table_rows(tab, ["Material"]) == [shown]
   expect tab.texts(css(".status")) == ["No longer in the archive"]
   expect tab.count(css("tbody a, tbody button")) == 1
   tab.click(css("tbody button"))

@@ -1,5 +1,5 @@
 import test_tabs { css, open_tab }
-import ./views/recording
+import ./helpers/recording
 
 with test_tabs
 

@@ -1,5 +1,6 @@
-import test_tabs { BrowserTab, css, open_tab, role, wait }
+import test_tabs { BrowserTab, css, open_tab, wait }
 import ./address
+import ./helpers/searching { add_country }
 import ./rules/search { Search }
 
 with test_tabs
@@ -8,11 +9,6 @@ with test_tabs
 fn notice(tab: BrowserTab) -> Text? {
   shown = tab.texts(css(".toast")).join(" ")
   Text((try shown.cut_text("The search has changed. ").1).cut_text("Keep my search").0.trim())
-}
-
-fn add_country(tab: BrowserTab, name: Str) {
-  tab.type("Add a country", name)
-  tab.click(role(:option, name))
 }
 
 test "Back says that it dropped a country, which can be kept on the same screen and trim" {

@@ -1,19 +1,31 @@
 import ./address
 import ./archive/archive
+import ./helpers/tables { sheet_cells, sheet_rows }
 import ./rules/clips { Sound }
 import ./rules/samples { Second, signed, span }
 import ./rules/spans { Span }
 
-// The Cut, Material, Agreements and Missing columns, for a cut with its sound and a link's search.
-fn lines(clip_id: Str, from: Size, to: Size, link: Str) -> List<Text> {
-  clip = archive.find(clip_id) else panic("no such clip")
-  cut = Cut { clip_id, span: span(from, to), sound: :kept }
-  rows = csv.rows(write([(clip, cut)], address.read(link).request()), ',')
-  rows[1..].map(row => (row[4..5] + row[6..]).join("|"))
+const findings: List<Text> = ["Cut", "Material", "Agreements", "Missing"]
+const timed_findings: List<Text> = ["In", "Out", "Cut", "Material", "Agreements", "Missing"]
+
+fn archived(id: Str) -> Clip { archive.find(id) else panic("no such clip") }
+
+fn asked_by(link: Str) -> Request { address.read(link).request() }
+
+// The sheet's rows for one cut with its sound.
+fn lines(
+  clip: Clip,
+  seconds: Span,
+  request: Request,
+  columns: [Text] = findings,
+  has_spare: Bool = false,
+) -> List<Text> {
+  cut = Cut { clip_id: clip.id, span: seconds, sound: :kept }
+  sheet_rows(write([(clip, cut)], request, has_spare), columns)
 }
 
 test "several countries and outlets cite each agreement that they need, once" {
-  expect lines("gothenburg", 12, 40, "/") == [
+  expect lines(archived("gothenburg"), span(12, 40), asked_by("/")) == [
     "Cleared|Cranes at work|GB-201 GB-202 GB-203 GB-204|",
     "Cleared|Steel Lullaby|MUS-24 MUS-25 MUS-28|",
   ]
@@ -25,17 +37,19 @@ test "an agreement is cited for its first day or its last, and not for the day b
     ("2027-10-15_2027-10-16", "GB-203 GB-204"),
     ("2027-10-16_2027-10-16", "GB-204"),
   )
-  expect lines("gothenburg", 12, 40, "/?in=IS&on=streaming&dates={dates}")
+  request = asked_by("/?in=IS&on=streaming&dates={dates}")
+  expect lines(archived("gothenburg"), span(12, 40), request)
     == ["Cleared|Cranes at work|{cited}|", "Cleared|Steel Lullaby|MUS-25|"]
 }
 
 test "one outlet's dates don't bring in another outlet's agreement" {
-  expect lines("gothenburg", 12, 40, "/?in=FI&on=tv.streaming_2027-03-01_2027-03-31")
+  request = asked_by("/?in=FI&on=tv.streaming_2027-03-01_2027-03-31")
+  expect lines(archived("gothenburg"), span(12, 40), request)
     == ["Cleared|Cranes at work|GB-202 GB-203|", "Cleared|Steel Lullaby|MUS-24 MUS-25|"]
 }
 
 test "a one-day gap is given beside the agreements that leave it" {
-  expect lines("copenhagen", 0, 20, "/?in=NO.DK") == [
+  expect lines(archived("copenhagen"), span(0, 20), asked_by("/?in=NO.DK")) == [
     "NOT CLEARED|Canal tracking shot|CP-301 CP-302 CP-303|"
       + "One day short: streaming in Norway and Denmark on 1 Sep 2027.",
     "NOT CLEARED|Café chatter|OWN-1|",
@@ -43,9 +57,8 @@ test "a one-day gap is given beside the agreements that leave it" {
 }
 
 test "the whole file has its headings, and its times can't be taken for minutes" {
-  clip = archive.find("bergen") else panic("no such clip")
   cut = Cut { clip_id: "bergen", span: span(54, 64), sound: :muted }
-  expect write([(clip, cut)], address.read("/?in=NO&on=tv").request())
+  expect write([(archived("bergen"), cut)], asked_by("/?in=NO&on=tv"))
     == "\u{feff}Clip,In,Out,Sound,Cut,For,Material,Agreements,Missing\r\n"
       + "Morning at the old wharf,00:00:54,00:01:04,muted,Cleared,"
       + "television in Norway from 1 Mar 2027 to 29 Feb 2028,Wharf from the water,OWN-1,\r\n"
@@ -82,9 +95,10 @@ test "a drawn cut's sheet agrees with a day-by-day model" (
   standing = if expected.any(row => row.2) { "NOT CLEARED" } else { "Cleared" }
 
   cut = Cut { clip_id: clip.id, span: span(from, to), sound }
-  rows = csv.rows(write([(clip, cut)], request), ',')
-  expect rows[1..].map(row => (row[6], row[7], row[8] != "")) == expected
-  expect rows[1..].all(row => row[4] == standing)
+  file = write([(clip, cut)], request)
+  cells = sheet_cells(file, ["Material", "Agreements", "Missing"])
+  expect cells.map(row => (row[0], row[1], row[2] != "")) == expected
+  expect sheet_rows(file, ["Cut"]).all(it => it == standing)
 }
 
 test "however far a cut runs past its clip, it lists the same material as if it stopped there" (
@@ -95,10 +109,10 @@ test "however far a cut runs past its clip, it lists the same material as if it 
   clip = archive.all[Int(pick) % archive.all.size]
   from = Size(start) % clip.length
   far = clip.length + 1 + 1_000_000 * Size(excess)
-  material = lines(clip.id, from, clip.length, "/")
+  material = lines(clip, span(from, clip.length), asked_by("/"))
     .filter(line => not line.contains("Unlogged seconds"))
     .map(line => line.replace("Cleared|", "NOT CLEARED|"))
-  expect lines(clip.id, from, far, "/")
+  expect lines(clip, span(from, far), asked_by("/"))
     == material + ["NOT CLEARED|Unlogged seconds||No permission is on record."]
 }
 
@@ -112,25 +126,16 @@ test "a recorded agreement isn't cited for seconds of the cut that its material 
   clip = samples.clip(9, [samples.licensed(:footage, 0, 9), voice])
   (to, cited) =
     each((6, "A-0 A-2 (recorded here)"), (7, "A-0 A-1 (recorded here) A-2 (recorded here)"))
-  cut = Cut { clip_id: clip.id, span: span(0, to), sound: :kept }
-  expect csv.rows(write([(clip, cut)], samples.request(1)), ',')[2][7] == cited
-}
-
-// The In, Out, Cut, Material, Agreements and Missing columns, for a cut with its sound.
-fn timed_lines(clip: Clip, seconds: Span, request: Request, has_spare: Bool) -> List<Text> {
-  cut = Cut { clip_id: clip.id, span: seconds, sound: :kept }
-  rows = csv.rows(write([(clip, cut)], request, has_spare), ',')
-  rows[1..].map(row => (row[1..3] + row[4..5] + row[6..]).join("|"))
+  expect lines(clip, span(0, to), samples.request(1), ["Agreements"])[1] == cited
 }
 
 test "material that's only in the spare seconds gets a row, with its agreements" {
-  clip = archive.find("geiranger") else panic("no such clip")
-  request = address.read("/").request()
-  expect timed_lines(clip, span(0, 20), request, false) == [
+  (clip, request) = (archived("geiranger"), asked_by("/"))
+  expect lines(clip, span(0, 20), request, timed_findings) == [
     "00:00:00|00:00:20|Cleared|Down the fjord|OWN-1|",
     "00:00:00|00:00:20|Cleared|Waterfalls|OWN-1|",
   ]
-  expect timed_lines(clip, span(0, 20), request, true) == [
+  expect lines(clip, span(0, 20), request, timed_findings, has_spare: true) == [
     "00:00:00|00:00:22|Cleared|Down the fjord|OWN-1|",
     "00:00:00|00:00:22|Cleared|Poem, read aloud|ACT-22 ACT-27|",
     "00:00:00|00:00:22|Cleared|Waterfalls|OWN-1|",
@@ -140,8 +145,8 @@ test "material that's only in the spare seconds gets a row, with its agreements"
 test "a recorded agreement that only a spare second relies on is cited" {
   recorded = [signed(3, 6, first: 1), signed(6, 7, first: 2), signed(8, 9, first: 3)]
   clip = samples.clip(9, [Layer { ..samples.unlicensed(:footage, 0, 9), recorded }])
-  expect timed_lines(clip, span(3, 6), samples.request(1), false)
+  expect lines(clip, span(3, 6), samples.request(1), timed_findings)
     == ["00:00:03|00:00:06|Cleared|footage 0|A-1 (recorded here)|"]
-  expect timed_lines(clip, span(3, 6), samples.request(1), true)
+  expect lines(clip, span(3, 6), samples.request(1), timed_findings, has_spare: true)
     == ["00:00:03|00:00:07|Cleared|footage 0|A-1 (recorded here) A-2 (recorded here)|"]
 }

@@ -1,5 +1,6 @@
 import test_tabs { css, open_tab }
-import ./recording { card, form_terms, letter_seconds, open_form, save }
+import ../helpers/recording { form_terms, letter_seconds, open_form, save }
+import ../helpers/searching { card }
 
 with test_tabs
 

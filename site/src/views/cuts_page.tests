@@ -1,9 +1,14 @@
-import csv
 import json
-import test_tabs { BrowserTab, TabStorageArea, css, open_tab, role }
-import ./recording
+import test_tabs { BrowserTab, TabStorageArea, css, open_tab }
+import ../helpers/recording
+import ../helpers/searching { add_country }
+import ../helpers/tables { download_sheet, sheet_rows, table_rows }
 
 with test_tabs
+
+fn rows(tab: BrowserTab) -> List<Text> {
+  table_rows(tab, ["Clip", "Cut", "Seconds", "Sound", "Clearance"])
+}
 
 test "only a cleared cut can be added, and only once" {
   tab = open_tab("/?page=bergen")
@@ -23,7 +28,7 @@ test "kept cuts outlast a reload, and are checked again when the search changes"
   expect tab.texts(css("h1")) == ["2 of 2 cuts cleared, running 72 seconds"]
   tab.click("Cinema")
   expect tab.texts(css("h1")) == ["1 of 2 cuts cleared, running 44 seconds"]
-  expect tab.texts(css("tbody td, tbody th")).chunks(6).map(row => row[..5].join("|")) == [
+  expect rows(tab) == [
     "Night shift at the container port|0:12–0:40|28|On|Blocked by Cranes at work and Steel Lullaby",
     "The herring fleet sails|0:00–0:44|44|Muted|Cleared",
   ]
@@ -89,7 +94,7 @@ test "undoing any two removals, newest first, gives back the same sheet" {
   }
 
   tab.click("Cut list (3)")
-  tab.click("Download clearance sheet")
+  before = download_sheet(tab)
   for row in [each(1, 2, 3), each(1, 2)] { tab.click(css("tbody tr:nth-child({row}) button")) }
 
   // F8 goes to the newest Undo.
@@ -98,8 +103,7 @@ test "undoing any two removals, newest first, gives back the same sheet" {
     tab.press("enter")
   }
 
-  tab.click("Download clearance sheet")
-  expect tab.downloads()[1].text() == tab.downloads()[0].text()
+  expect download_sheet(tab) == before
 }
 
 test "two tabs share the list, and Undo keeps what the other one added" {
@@ -144,10 +148,10 @@ test "the sheet lists what's aired, the agreements that it rests on, and what's 
   tab.click("Add to cut list")
   tab.click("Cut list (2)")
   tab.click("Cinema")
-  tab.click("Download clearance sheet")
-  rows = csv.rows(tab.downloads()[0].text(), ',')
-  expect rows[1][5] == "television and cinema in Norway from 1 Mar 2027 to 29 Feb 2028"
-  expect rows[1..].map(row => (row[1..5] + row[6..]).join("|")) == [
+  file = download_sheet(tab)
+  expect sheet_rows(file, ["For"])[0]
+    == "television and cinema in Norway from 1 Mar 2027 to 29 Feb 2028"
+  expect sheet_rows(file, ["In", "Out", "Sound", "Cut", "Material", "Agreements", "Missing"]) == [
     "00:00:12|00:00:40|kept|NOT CLEARED|Cranes at work|GB-201|",
     "00:00:12|00:00:40|kept|NOT CLEARED|Steel Lullaby|MUS-24|"
       + "Not cleared for cinema in Norway from 1 Mar 2027 to 29 Feb 2028.",
@@ -165,26 +169,29 @@ test "a cut whose clip has left the archive is listed, counted and on the sheet,
   tab.store(:unsent, "cuts", saved_list([narvik_cut, bergen_cut]))
   tab.click("Cut list (2)")
   expect tab.texts(css("h1")) == ["1 of 2 cuts cleared, running 32 seconds"]
-  cells = tab.texts(css("tbody td, tbody th"))
-  expect cells.chunks(6).map(row => row[..5].join("|")) == [
+  before = rows(tab)
+  expect before == [
     "narvik|0:05–0:25|20|Muted|No longer in the archive",
     "Morning at the old wharf|0:14–0:46|32|On|Cleared",
   ]
   expect tab.texts(css("tbody a")) == ["Morning at the old wharf"]
 
-  tab.click("Download clearance sheet")
-  rows = csv.rows(tab.downloads()[0].text(), ',')
-  expect rows[1..].map(row => (row[..5] + row[6..]).join("|")) == [
-    "narvik|00:00:05|00:00:25|muted|NOT CLEARED|||This clip is no longer in the archive.",
-    "Morning at the old wharf|00:00:14|00:00:46|kept|Cleared|Wharf from the water|OWN-1|",
-    "Morning at the old wharf|00:00:14|00:00:46|kept|Cleared|Gulls and engines|OWN-1|",
-  ]
-  expect rows[1][5] == rows[2][5]
+  file = download_sheet(tab)
+  expect sheet_rows(file, [
+    "Clip", "In", "Out", "Sound", "Cut", "Material", "Agreements", "Missing",
+  ])
+    == [
+      "narvik|00:00:05|00:00:25|muted|NOT CLEARED|||This clip is no longer in the archive.",
+      "Morning at the old wharf|00:00:14|00:00:46|kept|Cleared|Wharf from the water|OWN-1|",
+      "Morning at the old wharf|00:00:14|00:00:46|kept|Cleared|Gulls and engines|OWN-1|",
+    ]
+  purposes = sheet_rows(file, ["For"])
+  expect purposes[0] == purposes[1]
 
   tab.click("Remove narvik, 0:05–0:25")
   expect tab.texts(css("h1")) == ["1 of 1 cut cleared, running 32 seconds"]
   tab.click("Undo")
-  expect tab.texts(css("tbody td, tbody th")) == cells
+  expect rows(tab) == before
 }
 
 // What may have become of a saved cut that starts at `from` and lasts up to 30 seconds.
@@ -222,17 +229,15 @@ test "whatever has become of the saved cuts, the list and the sheet have each on
   expect tab.texts(css("h1"))
     == ["{cleared.size} of 30 cuts cleared, running {cleared.sum()} seconds"]
 
-  first_page = tab.texts(css("tbody td, tbody th"))
+  columns: List<Text> = ["Clip", "Seconds", "Clearance"]
+  first_page = table_rows(tab, columns)
   tab.click("Next page")
-  cells = first_page + tab.texts(css("tbody td, tbody th"))
-  expect cells.chunks(6).map(row => "{row[0]}|{row[2]}|{row[4]}")
+  expect first_page + table_rows(tab, columns)
     == kept.map(((fate, seconds)) => "{fate.title}|{seconds}|{fate.clearance}")
 
   // A cut has a row for each piece of its material.
-  tab.click("Download clearance sheet")
   var on_sheet = List<Text>()
-  for row in csv.rows(tab.downloads()[0].text(), ',')[1..] {
-    cut = "{row[0]}|{row[2]}|{row[4]}"
+  for cut in sheet_rows(download_sheet(tab), ["Clip", "Out", "Cut"]) {
     if on_sheet.last() != cut { on_sheet.push(cut) }
   }
 
@@ -326,16 +331,12 @@ fn keep_with_spare(pages: [Str], words: Str = "harbor") -> BrowserTab {
   tab
 }
 
-// The Cut, Seconds, Sound and Clearance columns.
 fn listed(tab: BrowserTab) -> List<Text> {
-  tab.texts(css("tbody td, tbody th")).chunks(6).map(row => row[1..5].join("|"))
+  table_rows(tab, ["Cut", "Seconds", "Sound", "Clearance"])
 }
 
-// The sheet's In, Out, Sound, Cut, Material and Agreements columns.
 fn downloaded(tab: BrowserTab) -> List<Text> {
-  tab.click("Download clearance sheet")
-  file = tab.downloads().last() else panic("nothing was downloaded")
-  csv.rows(file.text(), ',')[1..].map(row => (row[1..5] + row[6..8]).join("|"))
+  sheet_rows(download_sheet(tab), ["In", "Out", "Sound", "Cut", "Material", "Agreements"])
 }
 
 test "a cut gets two spare seconds at each end, which its seconds don't count" {
@@ -408,8 +409,7 @@ test "neighbors stay two cuts, and Undo brings back the spare seconds" {
 test "a cut has no spare seconds while it's blocked" {
   tab = keep_with_spare(["16_36_kept_gothenburg"])
   expect tab.texts(css(".spare")) == ["With spare: 0:14–0:38"]
-  tab.type("Add a country", "ger")
-  tab.click(role(:option, "Germany"))
+  add_country(tab, "Germany", typed: "ger")
   expect listed(tab)
     == ["0:16–0:36 No spare seconds|20|On|Blocked by Cranes at work and Steel Lullaby"]
   expect downloaded(tab) == [

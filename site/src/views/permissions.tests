@@ -1,5 +1,7 @@
 import test_tabs { css, open_tab }
-import ./recording { card, open_form, save }
+import ../helpers/recording { open_form, save }
+import ../helpers/searching { card }
+import ../helpers/tables { table_rows }
 
 with test_tabs
 
@@ -30,14 +32,11 @@ test "each country and outlet shows the agreements that it rests on" {
 }
 
 test "the table gives an agreement's terms" {
-  expect open_tab("/?page=stockholm").texts(css("tbody td, tbody th")) == [
-    "ST-520",
-    "Kölvatten Media",
-    "NO SE DK FI IS FO GL",
-    "Television, Streaming",
-    "1 Mar 2023",
-    "28 Feb 2028",
-  ]
+  tab = open_tab("/?page=stockholm")
+  columns: List<Text> = ["Agreement", "Licensor", "Countries", "Outlets", "From", "Through"]
+  expect tab.texts(css("thead th")) == columns
+  expect table_rows(tab, columns)
+    == ["ST-520|Kölvatten Media|NO SE DK FI IS FO GL|Television, Streaming|1 Mar 2023|28 Feb 2028"]
 }
 
 test "the letter asks for just what's missing, and isn't offered if nothing is" {
@@ -165,6 +164,6 @@ test "the table marks each recorded agreement, with its seconds and whether it's
   save(tab, "OS-901", [("To", "0:09")])
   expect tab.texts(css("tbody .note"))
     == ["Recorded here · 0:08–0:20 · Unsigned", "Recorded here · 0:08–0:09 · Signed"]
-  expect tab.texts(css("tbody td, tbody th"))[1..6]
-    == ["Signe Vestergård", "NO", "Television", "1 Mar 2027", "29 Feb 2028"]
+  expect table_rows(tab, ["Licensor", "Countries", "Outlets", "From", "Through"])[0]
+    == "Signe Vestergård|NO|Television|1 Mar 2027|29 Feb 2028"
 }

@@ -1,17 +1,24 @@
 import json
 import test_tabs { BrowserTab, css, open_tab }
+import ../helpers/recording { buy_one_day, form_terms, letter_seconds, save }
+import ../helpers/searching { card }
+import ../helpers/tables { download_sheet, sheet_rows, table_rows }
 import ../rules/samples
-import ./recording { buy_one_day, card, citations, form_terms, letter_seconds, save }
 
 with test_tabs
 
 const cp_900 = "CP-900 on Canal tracking shot"
 
 fn rows(tab: BrowserTab) -> List<Text> {
-  tab.texts(css("tbody td, tbody th")).chunks(6).map(row => row[..5].join("|"))
+  table_rows(tab, ["Agreement", "Material", "Terms", "Seconds", "Status"])
 }
 
 fn references(tab: BrowserTab) -> Text { rows(tab).map(row => Text(row.cut(' ').0)).join(" ") }
+
+fn citations(tab: BrowserTab) -> List<Text> {
+  tab.visit("/?page=cuts")
+  sheet_rows(download_sheet(tab), ["Material", "Agreements"])
+}
 
 test "an empty register says what to do, even while the search is unfinished" {
   tab = open_tab("/?in=")
@@ -163,10 +170,9 @@ test "thirty agreements are all reached, oldest first, in the register and their
 
   tab = open_tab("/?page={each("agreements", "saimaa")}")
   tab.store(:unsent, "agreements", json.encode(kept))
-  first_page = tab.texts(css("tbody tr > :first-child"))
+  first_page = table_rows(tab, ["Agreement"])
   tab.click("Next page")
-  expect (first_page + tab.texts(css("tbody tr > :first-child"))).map(it => Text(it.first_bytes(4)))
-    == names
+  expect (first_page + table_rows(tab, ["Agreement"])).map(it => Text(it.first_bytes(4))) == names
 }
 
 // The form once took any year. This saves R1 from 1 October of the year 27, beside a sound A1.

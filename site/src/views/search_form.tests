@@ -1,6 +1,7 @@
 import test_tabs { css, open_tab, role }
 import time { Date }
 import ../address
+import ../helpers/searching { add_country }
 
 with test_tabs
 
@@ -8,8 +9,7 @@ test "dropping Iceland clears the clip that lacked it, and adding it blocks that
   tab = open_tab("/")
   tab.click("Scandinavia")
   expect tab.texts(css("#clip-reykjavik .outcome")) == ["52 s cleared at 0:00–0:52."]
-  tab.type("Add a country", "ice")
-  tab.click(role(:option, "Iceland"))
+  add_country(tab, "Iceland", typed: "ice")
   expect tab.count(css(".group-near_miss #clip-reykjavik")) == 1
 }
 
@@ -251,8 +251,7 @@ test "each edit changes its own part of the search, and the rest survives" (edit
   for step in edits {
     match step {
       :add_country(country) => if not countries.has(country) {
-        tab.type("Add a country", country.label)
-        tab.click(role(:option, country.label))
+        add_country(tab, country.label)
         countries.add(country)
       }
       :remove_country(country) => if countries.has(country) {

@@ -1,5 +1,4 @@
 // Steps that the tests of recorded agreements share.
-import csv
 import test_tabs { BrowserTab, css }
 
 pub fn open_form(tab: BrowserTab, material: Str) {
@@ -35,22 +34,9 @@ pub fn letter_seconds(tab: BrowserTab) -> Text {
   (letter.cut_text("which is at ").1 else "").cut_text(" in our archive").0
 }
 
-// A card's verdict, and then its blockers.
-pub fn card(tab: BrowserTab, clip_id: Str) -> List<Text> {
-  tab.texts(css("#clip-{clip_id} .outcome, #clip-{clip_id} .blockers li"))
-}
-
-// The ticket's first agreement, which closes Copenhagen's one-day gap.
+// Records CP-900, which closes Copenhagen's one-day gap.
 pub fn buy_one_day(tab: BrowserTab, is_signed: Bool = true) {
   tab.visit("/?page=copenhagen")
   tab.click("Record an agreement")
   save(tab, "CP-900", is_signed: is_signed)
-}
-
-// The sheet's Material and Agreements columns.
-pub fn citations(tab: BrowserTab) -> List<Text> {
-  tab.visit("/?page=cuts")
-  tab.click("Download clearance sheet")
-  sheet = tab.downloads().last() else panic("nothing was downloaded")
-  csv.rows(sheet.text(), ',')[1..].map(row => "{row[6]}|{row[7]}")
 }
