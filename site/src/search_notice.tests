@@ -28,6 +28,20 @@ test "Back says that it dropped a country, which can be kept on the same screen 
   expect tab.texts(css(".extent, .cut h2")) == ["Your cut: 0:12–0:40, 28 seconds", "Not cleared"]
 }
 
+test "the notice outlasts a trim, and keeping the search keeps the new trim" {
+  tab = open_tab("/?page=12_40_kept_gothenburg")
+  tab.click("Cut list (0)")
+  tab.click("Cinema")
+  tab.back()
+  tab.type("In", "14")
+  expect notice(tab) == "Cinema is no longer in it."
+  tab.click("Keep my search")
+  expect tab.texts(css(".extent, .cut h2")) == ["Your cut: 0:14–0:40, 26 seconds", "Not cleared"]
+  expect tab.address()
+    == "/?q=harbor&s=20&in=NO.SE.DK.FI.IS&on=tv.streaming.cinema"
+      + "&dates=2027-03-01_2028-02-29&page=14_40_kept_gothenburg"
+}
+
 test "Back is quiet about screens and words, and names the dates after a smaller search" {
   tab = open_tab("/")
   tab.click("Morning at the old wharf")

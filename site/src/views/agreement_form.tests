@@ -86,6 +86,20 @@ test "a refusal gives its reason, keeps the typing and saves nothing" {
   expect tab.stored(:unsent, "agreements") is none
 }
 
+test "the form asks for an outlet, then for the year in full, and then for both days" {
+  tab = open_tab("/?page=copenhagen")
+  tab.click("Record an agreement")
+  tab.click("Streaming")
+  save(tab, "CP-900", [("First day", "0027-10-01"), ("Last day", "")], is_signed: false)
+  expect tab.texts(css("#refusal")) == ["Choose at least one outlet."]
+  tab.click("Streaming")
+  tab.click("Save")
+  expect tab.texts(css("#refusal")) == ["Give the year in full, from 1900 on."]
+  tab.type("First day", "2027-09-01")
+  tab.click("Save")
+  expect tab.texts(css("#refusal")) == ["Give both a first day and a last day."]
+}
+
 test "a span between the material's two pieces is refused" {
   tab = open_tab("/?page=alesund")
   open_form(tab, "Unnamed announcer")

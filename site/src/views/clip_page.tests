@@ -38,6 +38,19 @@ test "a cut that's short, empty or unlogged says so" {
     and tab.has_text(css(".cut"), "no footage logged")
 }
 
+test "an empty trim selects nothing, until the longest cleared stretch is taken" {
+  tab = open_tab("/?page=20_20_kept_bergen")
+  expect tab.texts(css(".cut h2")) == ["Nothing selected"] and tab.count(css(".selection")) == 0
+  expect tab.is_disabled("Add to cut list")
+  tab.click("Longest cleared stretch")
+  expect tab.texts(css(".extent, .cut h2")) == ["Your cut: 0:14–0:46, 32 seconds", "Cleared to air"]
+  expect tab.count(css(".selection")) == 1
+}
+
+test "a clip with no cleared second has no longest stretch to take" {
+  expect open_tab("/?page=copenhagen").is_disabled("Longest cleared stretch")
+}
+
 test "a trim outlasts a half-typed search, and is judged again by the new one" {
   tab = open_tab("/?page=bergen")
   tab.type("In", "5")

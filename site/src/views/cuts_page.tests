@@ -55,6 +55,24 @@ test "a blocked cut opens as itself, and not as a cleared part of the same clip"
   expect tab.texts(css("[role=tab][aria-selected=true]")) == ["Herring Waltz"]
 }
 
+test "removing a row of a sorted list removes that row's cut, and the sheet keeps the list's order" {
+  set_time_limit(120s)
+  tab = open_tab("/")
+  for page in ["14_46_kept_bergen", "0_20_kept_torshavn", "12_40_kept_gothenburg"] {
+    tab.visit("/?page={page}")
+    tab.click("Add to cut list")
+  }
+
+  (wharf, port) = ("Morning at the old wharf", "Night shift at the container port")
+  tab.click("Cut list (3)")
+  tab.click(css("thead button", text: "Seconds"))
+  expect table_rows(tab, ["Clip"]) == ["The ferry comes home", port, wharf]
+  tab.click(css("tbody tr:first-child button"))
+  expect tab.texts(css("h1")) == ["2 of 2 cuts cleared, running 60 seconds"]
+  expect table_rows(tab, ["Clip"]) == [port, wharf]
+  expect sheet_rows(download_sheet(tab), ["Clip"]) == [wharf, wharf, port, port]
+}
+
 test "a saved cut that runs past its clip isn't cleared" {
   tab = open_tab("/?page=cuts")
   tab.store(:local, "cuts", saved_list([cut_with_sound("skagen", 0, 9_000_000_000_000)]))

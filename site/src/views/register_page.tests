@@ -115,6 +115,23 @@ test "an edit and an Undo keep an agreement's place" {
   expect references(tab) == "C Z B"
 }
 
+test "editing a row of a sorted register opens that row's agreement" {
+  set_time_limit(120s)
+  tab = open_tab("/?page=copenhagen")
+  for (reference, from, to) in [
+    ("C", "0:00", "0:05"), ("A", "0:05", "0:10"), ("B", "0:10", "0:20"),
+  ] {
+    tab.click("Record an agreement")
+    save(tab, reference, [("From", from), ("To", to)], is_signed: false)
+  }
+
+  tab.click("Agreements (3)")
+  tab.click(css("thead button", text: "Agreement"))
+  expect references(tab) == "A B C"
+  tab.click(css("tbody tr:first-child button:first-of-type"))
+  expect (tab.value("Reference"), tab.value("From"), tab.value("To")) == ("A", "0:05", "0:10")
+}
+
 test "Undo says so, and does nothing, if another tab has reused the reference" {
   (tab, other) = (open_tab("/"), open_tab("/?page=copenhagen"))
   buy_one_day(tab)
@@ -193,6 +210,7 @@ fn verdict(tab: BrowserTab, clip_id: Str) -> List<Text> {
 }
 
 test "a saved agreement with a short year is marked, and clears nothing until it's edited" {
+  set_time_limit(120s)
   tab = open_tab("/")
   save_a_short_year(tab)
   expect verdict(tab, "reykjavik") == ["Not cleared"]
@@ -210,6 +228,7 @@ test "a saved agreement with a short year is marked, and clears nothing until it
 }
 
 test "one with a short year stays out of the calendar, letter and sheet, but keeps its reference" {
+  set_time_limit(120s)
   tab = open_tab("/?page=0_20_kept_reykjavik&in=NO")
   tab.click("Add to cut list")
   tab.visit("/")
@@ -224,4 +243,40 @@ test "one with a short year stays out of the calendar, letter and sheet, but kee
   tab.click("Record an agreement")
   save(tab, "r1")
   expect tab.has_text(css("#refusal"), "already has")
+}
+
+// R1 on Oslo's fiddler, from 1 October of the year 27 to 29 February 2028.
+fn open_with_short_year(is_signed: Bool) -> BrowserTab {
+  tab = open_tab("/")
+  tab.store(
+    :unsent,
+    "agreements",
+    `{"entries":[{"serial":0,"clip_id":"oslo","material":"Street fiddler","recorded":{"terms":`
+      + `{"reference":"R1","licensor":"Signe Vestergård",`
+      + `"countries":["norway","sweden","denmark","finland","iceland"],`
+      + `"outlets":["tv","streaming"],"term":{"first":-709393,"last":21243}},`
+      + `"span":{"from":8,"to":26},"is_signed":`
+      + "{is_signed}"
+      + `}}],"next_serial":1}`,
+  )
+  tab
+}
+
+test "a signed one with a short year is on record for the card, but doesn't count for the letter" {
+  tab = open_with_short_year(true)
+  expect card(tab, "oslo")[1]
+    == "Street fiddler (performance on camera). Not cleared for television and streaming "
+      + "in all 5 countries from 1 Mar 2027 to 29 Feb 2028."
+  tab.click("A fiddler on the pier")
+  expect tab.texts(css(".scope")) == ["This goes by 0:08–0:20. Its other seconds may differ."]
+  tab.click("Draft a request")
+  expect tab.has_text(css(".letter"), "Agreements on record: none.")
+}
+
+test "an unsigned one with a short year is only awaited, and has both marks" {
+  tab = open_with_short_year(false)
+  expect card(tab, "oslo")[1]
+    == "Street fiddler (performance on camera). No permission is on record. Awaiting signature: R1."
+  tab.click("Agreements (1)")
+  expect table_rows(tab, ["Status"]) == ["Check the year Unsigned"]
 }

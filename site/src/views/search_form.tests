@@ -206,6 +206,21 @@ test "a short year leaves the search unfinished, even in dates that no outlet go
   expect tab.count(css(".result")) == 0
 }
 
+test "a short year gets its advice before a lack of outlets, and backward dates don't" {
+  (first, advice) = each(
+    ("0027-03-01", "Give the year in full, from 1900 on."),
+    ("2029-03-01", "Choose at least one outlet."),
+  )
+  expect open_tab("/?on=&dates={first}_2028-02-29").texts(css("h1")) == [advice]
+}
+
+test "the search's dates may be blank until an outlet goes by them" {
+  tab = open_tab("/?on=tv_2027-03-01_2028-02-29&dates=_")
+  expect tab.texts(css("h1")) == ["6 of 12 clips have 20 seconds you can air"]
+  tab.click("Streaming")
+  expect tab.texts(css("h1")) == ["Give both a first day and a last day."]
+}
+
 test "a year can be typed key by key, through the short years on the way" {
   tab = open_tab("/?dates=0027-03-01_2028-02-29")
 

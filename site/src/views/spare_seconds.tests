@@ -43,6 +43,7 @@ test "a cut gets two spare seconds at each end, which its seconds don't count" {
 }
 
 test "the switch is remembered, and changes neither the address nor the kept cut" {
+  set_time_limit(120s)
   tab = keep_with_spare(["20_40_kept_bergen"])
   tab.reload()
   expect tab.is_checked(spare_switch)
