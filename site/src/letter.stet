@@ -10,9 +10,7 @@ import ./wording
 pub fn write(clip: Clip, layer: Layer, request: Request, window: Span) -> Text {
   lacking = wording.showings(shortfalls.missing(layer, request, window))
   times = wording.times(layer.spans_within(window))
-  on_record = (layer.agreements + layer.signed().map(it => it.terms))
-    .filter(it => not it.has_short_year())
-    .map(it => "{it.reference} ({it.licensor})")
+  on_record = layer.counting().terms().map(it => "{it.reference} ({it.licensor})")
   """
     Hello,
 

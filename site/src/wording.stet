@@ -87,7 +87,7 @@ fn phrase(bundle: Bundle, places: Str) -> Text {
 
 // A sentence for each permission that a layer lacks in a window that it's in.
 pub fn shortfall(layer: Layer, request: Request, window: Span) -> List<Text> {
-  if layer.agreements.is_empty() and layer.signed().is_empty() {
+  if layer.agreements.is_empty() and not layer.has_signed_record() {
     return ["No permission is on record."]
   }
 

@@ -57,7 +57,7 @@ pub fn uncleared_spans(layer: Layer, request: Request) -> List<Span> {
 fn is_second_permitted(layer: Layer, request: Request, second: Int) -> Bool {
   claim result == is_permitted_at(layer, request, second)
 
-  rights.covers_all(layer.agreements_at(second), request.showings)
+  rights.covers_all(layer.counting_at(second).terms(), request.showings)
 }
 
 pub fn is_uncleared_within(layer: Layer, request: Request, window: Span) -> Bool {

@@ -24,11 +24,15 @@ pub spec fn Recorded.permits(
   outlet: Outlet,
   day: Int,
 ) -> Bool {
-  @is_signed and @span.from <= second < @span.to and @terms.permits(country, outlet, day)
+  @is_signed
+    and not @terms.has_short_year()
+    and @span.from <= second < @span.to
+    and @terms.permits(country, outlet, day)
 }
 
 // One piece of material, with the seconds that it's in. `agreements` are the archive's own, and
-// `recorded` are the producer's, oldest first.
+// `recorded` are the producer's, oldest first. Both are all that's on file, whether it counts or
+// not.
 pub data Layer {
   key title: Text,
   kind: Kind,
@@ -39,22 +43,48 @@ pub data Layer {
 
 // The rule for one second of it on one day, which the claims measure the code against.
 pub spec fn Layer.permits(self, second: Int, country: Country, outlet: Outlet, day: Int) -> Bool {
-  rights.is_permitted(@agreements, country, outlet, day)
+  (any it in @agreements { not it.has_short_year() and it.permits(country, outlet, day) })
     or any it in @recorded { it.permits(second, country, outlet, day) }
 }
 
-pub fn Layer.signed(self) -> List<Recorded> { @recorded.filter(it => it.is_signed) }
+// Whether the producer has a signed agreement for it, even one that doesn't count.
+pub fn Layer.has_signed_record(self) -> Bool { @recorded.any(it => it.is_signed) }
 
-pub fn Layer.agreements_at(self, second: Int) -> List<Agreement> {
+// Some of a layer's agreements that count, which means that they can clear something.
+pub data Counting { archived: List<Agreement>, recorded: List<Recorded> }
+
+// The archive's come first.
+pub fn Counting.terms(take self) -> List<Agreement> { @archived + @recorded.map(it => it.terms) }
+
+// This alone decides what counts: no agreement with a short year, and no unsigned one. `is_for`
+// picks among the recorded ones by their seconds, and the archive's are for every second.
+fn Layer.counting_where(self, is_for: fn(Span) -> Bool) -> Counting {
+  Counting {
+    archived: @agreements.filter(it => not it.has_short_year()),
+    recorded: @recorded.filter(
+      it => it.is_signed and not it.terms.has_short_year() and is_for(it.span)
+    ),
+  }
+}
+
+pub fn Layer.counting(self) -> Counting { @counting_where(_ => true) }
+
+// Those that are for some of its seconds in a window.
+pub fn Layer.counting_within(self, window: Span) -> Counting {
+  @counting_where(span => span.shared_with(window) is some(shared) and @is_within(shared))
+}
+
+pub fn Layer.counting_at(self, second: Int) -> Counting {
   claim every country: Country {
     every outlet: Outlet {
       every day: Int {
-        rights.is_permitted(result, country, outlet, day) == @permits(second, country, outlet, day)
+        rights.is_permitted(result.terms(), country, outlet, day)
+          == @permits(second, country, outlet, day)
       }
     }
   }
 
-  @agreements + @recorded.filter(it => it.is_signed and it.span.has(second)).map(it => it.terms)
+  @counting_where(span => span.has(second))
 }
 
 // Whether no recorded agreement begins or ends inside the piece.
@@ -111,11 +141,6 @@ pub fn Layer.spans_within(self, window: Span) -> List<Span> {
   }
 
   @spans.filter_map(span => span.shared_with(window))
-}
-
-// The signed agreements that are for some of its seconds in a window, oldest first.
-pub fn Layer.signed_within(self, window: Span) -> List<Recorded> {
-  @signed().filter(it => it.span.shared_with(window) is some(shared) and @is_within(shared))
 }
 
 // Whether the audience gets it.

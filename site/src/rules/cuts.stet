@@ -1,7 +1,7 @@
 // A piece of a clip that the producer has picked.
 import ./clearance { Request, is_permitted_at, may_air, may_air_all }
 import ./clips { Clip, Layer, Recorded, Sound }
-import ./rights
+import ./rights { Agreement }
 import ./spans { Span }
 import ./verdicts { Verdict }
 
@@ -42,10 +42,14 @@ pub fn Cut.material(self, clip: Clip) -> List<Layer> {
 
 // A piece of the cut's material, with only the agreements that the sheet cites for it.
 pub fn Cut.cited(self, layer: Layer, request: Request) -> Layer {
-  claim result == Layer {
-    ..layer,
-    agreements: rights.relied_on(layer.agreements, request.showings),
-    recorded: result.recorded,
+  claim result == Layer { ..layer, agreements: result.agreements, recorded: result.recorded }
+  claim every it: Agreement {
+    result.agreements.has(it)
+      == (layer.agreements.has(it) and not it.has_short_year() and any showing in request.showings {
+        any day in showing.days.first..=showing.days.last {
+          it.permits(showing.country, showing.outlet, day)
+        }
+      })
   }
 
   claim every it: Recorded {
@@ -66,10 +70,11 @@ pub fn Cut.cited(self, layer: Layer, request: Request) -> Layer {
     }
   }
 
+  counting = layer.counting_within(@span)
   Layer {
     ..layer,
-    agreements: rights.relied_on(layer.agreements, request.showings),
-    recorded: layer.signed_within(@span).filter(it => it.terms.permits_some(request.showings)),
+    agreements: rights.relied_on(counting.archived, request.showings),
+    recorded: counting.recorded.filter(it => it.terms.permits_some(request.showings)),
   }
 }
 

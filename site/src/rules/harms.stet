@@ -147,7 +147,9 @@ pub proof fn a_record_clears_only_what_was_signed_for(
   require clearance.is_cleared(kept.attach(clip), request, sound, cut)
   require clip.layers.has(layer) and layer.is_aired(sound) and layer.is_at(second)
   require cut.has(second) and request.showings.has(showing) and showing.days.has(day)
-  claim rights.is_permitted(layer.agreements, showing.country, showing.outlet, day)
+  claim (any it in layer.agreements {
+    not it.has_short_year() and it.permits(showing.country, showing.outlet, day)
+  })
     or any it in kept.entries {
       it.recorded.is_signed
         and (it.clip_id, it.material) == (clip.id, layer.title)
@@ -212,6 +214,12 @@ pub proof fn a_short_year_clears_nothing(
 pub proof fn a_short_year_is_never_cited(cut: Cut, layer: Layer, request: Request) {
   claim every it in cut.cited(layer, request).agreements { is_from_1900(it) }
   claim every it in cut.cited(layer, request).recorded { is_from_1900(it.terms) }
+}
+
+// The letter and the calendar go by these.
+pub proof fn a_short_year_never_counts(layer: Layer, window: Span) {
+  claim every it in layer.counting().terms() { is_from_1900(it) }
+  claim every it in layer.counting_within(window).terms() { is_from_1900(it) }
 }
 
 pub proof fn recording_blocks_nothing(

@@ -30,7 +30,7 @@ pub fn Showing.has(self, country: Country, outlet: Outlet, day: Int) -> Bool {
 }
 
 // An agreement permits each of its outlets in each of its countries, for the whole of its term.
-// One that has a short year permits nothing.
+// This module goes by the terms alone, so give it the agreements from `Layer.counting`.
 pub data Agreement {
   key reference: Text,
   licensor: Text,
@@ -42,13 +42,10 @@ pub data Agreement {
 pub fn Agreement.has_short_year(self) -> Bool { days.is_in_short_year(@term.first) }
 
 pub spec fn Agreement.permits(self, country: Country, outlet: Outlet, day: Int) -> Bool {
-  not @has_short_year()
-    and @countries.has(country)
-    and @outlets.has(outlet)
-    and @term.first <= day <= @term.last
+  @countries.has(country) and @outlets.has(outlet) and @term.first <= day <= @term.last
 }
 
-// The rule for one piece of material on one day, which the claims measure the code against.
+// The rule for some agreements on one day, which the claims measure the code against.
 pub spec fn is_permitted(
   agreements: [Agreement],
   country: Country,
@@ -66,9 +63,9 @@ pub spec fn is_always_permitted(agreements: [Agreement], wanted: [Showing]) -> B
   }
 }
 
-// Whether it counts for the showing's country and outlet, whichever days are wanted.
+// Whether it's for the showing's country and outlet, whichever days are wanted.
 fn Agreement.applies_to(self, showing: Showing) -> Bool {
-  not @has_short_year() and @countries.has(showing.country) and @outlets.has(showing.outlet)
+  @countries.has(showing.country) and @outlets.has(showing.outlet)
 }
 
 // The days of a showing that this agreement permits, if there are any.

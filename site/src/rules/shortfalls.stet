@@ -38,7 +38,8 @@ fn of_piece(layer: Layer, request: Request, piece: Span) -> Shortfall {
   claim result.span == piece
   claim if layer.is_steady(piece) { result.is_exact(layer, request) }
 
-  Shortfall { span: piece, gaps: rights.missing(layer.agreements_at(piece.from), request.showings) }
+  agreements = layer.counting_at(piece.from).terms()
+  Shortfall { span: piece, gaps: rights.missing(agreements, request.showings) }
 }
 
 // A country, outlet and day is missing if any of the material's seconds in the window lacks it.

@@ -8,7 +8,7 @@ import ../rules/spans { Span }
 import ../wording
 
 pub view Calendar(layer: Layer, request: Request, window: Span) {
-  live agreements = layer.agreements + layer.signed_within(window).map(it => it.terms)
+  live agreements = layer.counting_within(window).terms()
   live missing = shortfalls.missing(layer, request, window)
 
   <div class="calendar">

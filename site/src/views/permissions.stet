@@ -79,7 +79,7 @@ view Paperwork(clip: Clip, layer: Layer, request: Request, window: Span) {
     }
     <RecordButton clip={clip} layer={layer} start={letter.expected_answer(layer, request, window)}/>
   </header>
-  if not layer.signed().is_empty() and layer.spans_within(window) != layer.spans {
+  if layer.has_signed_record() and layer.spans_within(window) != layer.spans {
     <p class="scope muted">
       "This goes by {wording.times(layer.spans_within(window))}. Its other seconds may differ."
     </p>
