@@ -2,8 +2,9 @@
 // static files can serve the page.
 import time { Date }
 import url { Param }
+import ./rules/dates { Dates }
 import ./rules/rights { Country, Outlet }
-import ./rules/search { Booking, Dates, Search, example }
+import ./rules/search { Booking, Search, example }
 
 part proofs/address
 

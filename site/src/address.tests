@@ -1,3 +1,5 @@
+import ./rules/problems { Problem }
+
 test "what an address leaves out is as in the example" {
   expect read(each("/", "/?", "/?page=cuts", "/#group-ready?in=NO")) == example
   expect read("/?in=NO#group-ready") == Search { ..example, countries: [:norway] }
@@ -19,8 +21,8 @@ test "damage blanks its own field, and leaves the others" {
 
 test "dates that are only partly readable are never filled in from elsewhere" {
   dates = each("", "2027-03-01", "2027-03-01_2028-02-2", "2027-03-01_2027-04-01_2028-01-01")
-  expect read("/?dates={dates}").request() fails search.Problem.no_date
-  expect read("/?on=tv.streaming_{dates}").request() fails search.Problem.no_date
+  expect read("/?dates={dates}").request() fails Problem.no_date
+  expect read("/?on=tv.streaming_{dates}").request() fails Problem.no_date
 }
 
 // These are the searches that the form can make, finished or not: it books each outlet once.

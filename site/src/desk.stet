@@ -3,7 +3,8 @@
 import router
 import ./address
 import ./rules/clearance { Request }
-import ./rules/search { Problem, Search }
+import ./rules/problems { Problem }
+import ./rules/search { Search }
 
 pub type Status = complete(Request) | unfinished(Problem)
 

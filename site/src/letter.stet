@@ -1,8 +1,8 @@
 // A letter that asks for just the permission that's missing, and the answer that it hopes for.
 import ./rules/clearance { Request }
 import ./rules/clips { Clip, Layer }
+import ./rules/dates { Dates }
 import ./rules/drafts { Draft }
-import ./rules/search { Dates }
 import ./rules/shortfalls
 import ./rules/spans { Span }
 import ./wording

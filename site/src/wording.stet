@@ -3,9 +3,10 @@ import time { Date, DayNumber }
 import ./rules/clearance { Request }
 import ./rules/clips { Clip, Layer, Recorded }
 import ./rules/cuts { Cut }
+import ./rules/dates { Dates }
 import ./rules/days { Days }
 import ./rules/rights { Agreement, Country, Outlet, Showing }
-import ./rules/search { Dates, Search }
+import ./rules/search { Search }
 import ./rules/shortfalls
 import ./rules/spans { Span }
 

@@ -2,8 +2,9 @@
 import time { Date }
 import ./clearance { Request }
 import ./clips { Clip }
+import ./dates { Dates }
 import ./rights { Country, Outlet, Showing }
-import ./search { Booking, Dates, Search }
+import ./search { Booking, Search }
 import ./shortfalls
 import ./spans
 import ./verdicts

@@ -14,12 +14,6 @@ pub fn Days.has(self, day: Int) -> Bool { @first <= day <= @last }
 
 pub fn Days.count(self) -> Int { @last - @first + 1 }
 
-// An earlier year, such as 27, wasn't given in full, and its century can't be guessed.
-const earliest_day = Date { year: 1900, month: 1, day: 1 }.day_number()
-pub const short_year_advice = "Give the year in full, from 1900 on."
-
-pub fn is_in_short_year(day: Int) -> Bool { day < earliest_day }
-
 // The days that `term` leaves uncovered, as up to two runs.
 fn Days.without(self, term: Days) -> List<Days> {
   claim every day: Int {

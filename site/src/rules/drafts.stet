@@ -1,9 +1,9 @@
 // An agreement as it's typed into the form, and the checks that it has to pass.
 import unicode
 import ./clips { Clip, Layer, Recorded }
-import ./days { Days }
+import ./dates { Dates }
+import ./problems { Problem }
 import ./rights { Agreement, Country, Outlet }
-import ./search { Dates }
 import ./spans { Span }
 
 pub data Draft {
@@ -17,21 +17,31 @@ pub data Draft {
   is_signed: Bool = false,
 }
 
-pub table Refusal  | reason: Str {
-  no_reference     | "Give the agreement’s reference."
-  spaced_reference | "A reference can’t contain a space."
-  taken_reference  | "This material already has an agreement with that reference."
-  no_licensor      | "Say who the licensor is."
-  no_country       | "Choose at least one country."
-  no_outlet        | "Choose at least one outlet."
-  short_year       | days.short_year_advice
-  no_date          | "Give both a first day and a last day."
-  backward_dates   | "The last day can’t come before the first."
-  no_seconds       | "Give both ends of the span as times, such as 0:20."
-  backward_span    | "The span has to end after it starts."
-  outside_clip     | "The span can’t run past the end of the clip."
-  outside_material | "None of this material is in that span."
-  out_of_date      | "This agreement has changed or gone since you opened it. Cancel to see."
+pub type Refusal =
+  | no_reference
+  | spaced_reference
+  | taken_reference
+  | no_licensor
+  | incomplete(Problem)
+  | no_seconds
+  | backward_span
+  | outside_clip
+  | outside_material
+  | out_of_date
+
+pub fn Refusal.reason(self) -> Str {
+  match self {
+    :no_reference => "Give the agreement’s reference."
+    :spaced_reference => "A reference can’t contain a space."
+    :taken_reference => "This material already has an agreement with that reference."
+    :no_licensor => "Say who the licensor is."
+    :incomplete(problem) => problem.advice
+    :no_seconds => "Give both ends of the span as times, such as 0:20."
+    :backward_span => "The span has to end after it starts."
+    :outside_clip => "The span can’t run past the end of the clip."
+    :outside_material => "None of this material is in that span."
+    :out_of_date => "This agreement has changed or gone since you opened it. Cancel to see."
+  }
 }
 
 // Reads "1:04", or "64".
@@ -59,7 +69,7 @@ spec fn Draft.is_acceptable(self, clip: Clip, layer: Layer) -> Bool {
   reference = unicode.trim(@reference)
   (reference != "" and not has_space(reference) and not is_taken(reference, layer))
     and (unicode.trim(@licensor) != "" and not @countries.is_empty() and not @outlets.is_empty())
-    and not @dates.have_short_year()
+    and not @dates.has_short_year()
     and ((@dates.first, @dates.last) is (some(first), some(last)) and first <= last)
     and (read_second(@from), read_second(@to)) is (some(from), some(to))
     and to <= clip.length
@@ -87,12 +97,9 @@ pub fn Draft.read(self, clip: Clip, layer: Layer) -> Recorded {
   if has_space(reference) { fail Refusal.spaced_reference }
   if is_taken(reference, layer) { fail Refusal.taken_reference }
   if licensor == "" { fail Refusal.no_licensor }
-  if @countries.is_empty() { fail Refusal.no_country }
-  if @outlets.is_empty() { fail Refusal.no_outlet }
-
-  if @dates.have_short_year() { fail Refusal.short_year }
-  (some(first), some(last)) = (@dates.first, @dates.last) else fail Refusal.no_date
-  term = Days.between(first, last) else fail Refusal.backward_dates
+  if @countries.is_empty() { fail Refusal.incomplete(:no_country) }
+  if @outlets.is_empty() { fail Refusal.incomplete(:no_outlet) }
+  term = @dates.days() catch problem { fail Refusal.incomplete(problem) }
 
   (some(from), some(to)) = (read_second(@from), read_second(@to)) else fail Refusal.no_seconds
   span = Span.between(from, to) else fail Refusal.backward_span

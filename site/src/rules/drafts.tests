@@ -9,9 +9,9 @@ const voice = Layer {
 
 const good = samples.draft("Ø-9", 3, 9)
 
-fn outcome(draft: Draft) -> Text {
-  _ = draft.read(samples.clip(9, [voice]), voice) catch refusal { return refusal.name }
-  "accepted"
+fn refusal_of(draft: Draft) -> Refusal? {
+  _ = draft.read(samples.clip(9, [voice]), voice) catch refusal { return refusal }
+  none
 }
 
 test "outer spaces are dropped, of any kind" {
@@ -22,39 +22,43 @@ test "outer spaces are dropped, of any kind" {
 }
 
 test "a reference has to be one word, and new to the material whatever its case" {
-  (reference, expected) = each(
-    ("A-2", "accepted"),
-    (" \u{a0}", "no_reference"),
-    ("A\u{a0}2", "spaced_reference"),
-    ("A\t2", "spaced_reference"),
-    (" a-0 ", "taken_reference"),
-    ("a-1", "taken_reference"),
-  )
-  expect outcome(Draft { ..good, reference }) == expected
+  cases: List<(Text, Refusal?)> = [
+    ("A-2", none),
+    (" \u{a0}", Refusal.no_reference),
+    ("A\u{a0}2", Refusal.spaced_reference),
+    ("A\t2", Refusal.spaced_reference),
+    (" a-0 ", Refusal.taken_reference),
+    ("a-1", Refusal.taken_reference),
+  ]
+  (reference, expected) = cases[each(0..cases.size)]
+  expect refusal_of(Draft { ..good, reference }) == expected
   expect is_same_reference("Ø-9", "ø-9") and not is_same_reference("Ø-9", "O-9")
 }
 
 test "no field may be blank, and the days can't run backward" {
   (first, last) = (good.dates.first, good.dates.last)
-  expect outcome(Draft { ..good, licensor: "  " }) == "no_licensor"
-  expect outcome(Draft { ..good, countries: [] }) == "no_country"
-  expect outcome(Draft { ..good, outlets: [] }) == "no_outlet"
-  expect outcome(Draft { ..good, dates: Dates { first, last: none } }) == "no_date"
-  expect outcome(Draft { ..good, dates: Dates { first: last, last: first } }) == "backward_dates"
-  expect outcome(Draft { ..good, dates: Dates { first, last: first } }) == "accepted"
+  expect refusal_of(Draft { ..good, licensor: "  " }) == Refusal.no_licensor
+  expect refusal_of(Draft { ..good, countries: [] }) == Refusal.incomplete(:no_country)
+  expect refusal_of(Draft { ..good, outlets: [] }) == Refusal.incomplete(:no_outlet)
+  expect refusal_of(Draft { ..good, dates: Dates { first, last: none } })
+    == Refusal.incomplete(:no_date)
+  expect refusal_of(Draft { ..good, dates: Dates { first: last, last: first } })
+    == Refusal.incomplete(:backward_dates)
+  expect refusal_of(Draft { ..good, dates: Dates { first, last: first } }) is none
 }
 
 test "the span has to be in the clip, and hold a second of the material" {
-  (from, to, expected) = each(
-    ("0:00", "0:09", "accepted"),
-    ("4", "7", "accepted"),
-    ("", "0:09", "no_seconds"),
-    ("0:03", "0:03", "backward_span"),
-    ("0:07", "0:03", "backward_span"),
-    ("0:03", "0:10", "outside_clip"),
-    ("0:04", "0:06", "outside_material"),
-  )
-  expect outcome(Draft { ..good, from, to }) == expected
+  cases: List<(Text, Text, Refusal?)> = [
+    ("0:00", "0:09", none),
+    ("4", "7", none),
+    ("", "0:09", Refusal.no_seconds),
+    ("0:03", "0:03", Refusal.backward_span),
+    ("0:07", "0:03", Refusal.backward_span),
+    ("0:03", "0:10", Refusal.outside_clip),
+    ("0:04", "0:06", Refusal.outside_material),
+  ]
+  (from, to, expected) = cases[each(0..cases.size)]
+  expect refusal_of(Draft { ..good, from, to }) == expected
 }
 
 test "a time is minutes and seconds, or just seconds, and nothing else" {

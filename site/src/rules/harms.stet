@@ -3,10 +3,11 @@ import time { Date }
 import ./clearance { Request }
 import ./clips { Clip, Layer, Sound }
 import ./cuts { Cut }
+import ./dates { Dates }
 import ./drafts { Draft }
 import ./register { Register }
 import ./rights { Agreement, Showing }
-import ./search { Dates, Search }
+import ./search { Search }
 import ./shortlist { Finding }
 import ./spans { Span }
 import ./verdicts
@@ -174,7 +175,7 @@ spec fn is_from_1900(agreement: Agreement) -> Bool {
 
 // Nor is a real day, from 1900 on, taken for such a slip.
 pub proof fn short_years_end_at_1900(dates: Dates, agreement: Agreement) {
-  claim dates.have_short_year() == is_before_1900(dates)
+  claim dates.has_short_year() == is_before_1900(dates)
   claim agreement.has_short_year() == not is_from_1900(agreement)
 }
 

@@ -1,4 +1,5 @@
 // What a producer asks for, what agreements permit, and the difference between the two.
+import ./dates
 import ./days { Days }
 
 pub table Country | code: Str | label: Str      | is_nordic: Bool {
@@ -39,7 +40,7 @@ pub data Agreement {
   term: Days,
 }
 
-pub fn Agreement.has_short_year(self) -> Bool { days.is_in_short_year(@term.first) }
+pub fn Agreement.has_short_year(self) -> Bool { dates.is_in_short_year(@term.first) }
 
 pub spec fn Agreement.permits(self, country: Country, outlet: Outlet, day: Int) -> Bool {
   @countries.has(country) and @outlets.has(outlet) and @term.first <= day <= @term.last

@@ -2,10 +2,10 @@
 import time { Date }
 import ./clearance { Request }
 import ./clips { Clip, Kind, Layer, Length, Recorded }
+import ./dates { Dates }
 import ./spans { Span }
 import ./days { Days }
 import ./drafts { Draft }
-import ./search { Dates }
 import ./rights { Agreement, Country, Outlet, Showing }
 
 pub fn showing(country: Country, outlet: Outlet, first: u8, last: u8) -> Showing {

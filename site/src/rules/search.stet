@@ -2,11 +2,9 @@
 import time { Date }
 import ./clearance { Request }
 import ./clips { Length }
-import ./days { Days }
+import ./dates { Dates }
+import ./problems { Problem }
 import ./rights { Country, Outlet, Showing }
-
-// A date is none while its field is blank.
-pub data Dates { first: Date?, last: Date? }
 
 // An outlet runs for the search's dates, unless it has its own, as a single broadcast might.
 pub data Booking { outlet: Outlet, own_dates: Dates? = none }
@@ -35,51 +33,6 @@ pub const example = Search {
   dates: Dates { first: Date.of(2027, 3, 1), last: Date.of(2028, 2, 29) },
 }
 
-pub table Problem | advice: Str {
-  no_length       | "Say how many whole seconds you need, from 1 up."
-  no_country      | "Choose at least one country."
-  no_outlet       | "Choose at least one outlet."
-  short_year      | days.short_year_advice
-  no_date         | "Give both a first day and a last day."
-  backward_dates  | "The last day can’t come before the first."
-}
-
-pub fn Dates.have_short_year(self) -> Bool {
-  [@first, @last].any(it => it is some(date) and days.is_in_short_year(date.day_number()))
-}
-
-spec fn Dates.are_complete(self) -> Bool {
-  (@first, @last) is (some(first), some(last)) and first <= last
-}
-
-pub spec fn Dates.include(self, day: Int) -> Bool {
-  (@first, @last) is (some(first), some(last)) and first.day_number() <= day <= last.day_number()
-}
-
-pub fn Dates.days(self) -> Days {
-  claim succeeds == @are_complete()
-  claim if succeeds {
-    @first?.day_number() == result.first and @last?.day_number() == result.last
-  }
-
-  (some(first), some(last)) = (@first, @last) else fail Problem.no_date
-  Days.between(first, last) else fail Problem.backward_dates
-}
-
-pub fn Dates.of(run: Days) -> Dates {
-  Dates { first: Date.from_day_number(run.first), last: Date.from_day_number(run.last) }
-}
-
-// The same first day, and the last day of a term of so many months.
-pub fn Dates.lasting(self, months: Int) -> Dates? {
-  first = try @first
-  anniversary = try first.plus_months(months)
-
-  // A month that's too short to have the anniversary belongs to the term in full.
-  last = if anniversary.day < first.day { anniversary } else { try anniversary.plus_days(-1) }
-  Dates { first, last }
-}
-
 fn Search.dates_of(self, booking: Booking) -> Dates { booking.own_dates else @dates }
 
 spec fn Search.is_for(self, showing: Showing, booking: Booking) -> Bool {
@@ -95,9 +48,10 @@ pub spec fn Search.asks_for(self, country: Country, outlet: Outlet, day: Int) ->
   }
 }
 
-// The search's dates count even while every outlet has its own.
+// This goes further than `Dates.days`: the search's dates count even while every outlet has its
+// own, and a short year anywhere gets its advice before any other date's problem.
 fn Search.has_short_year(self) -> Bool {
-  @dates.have_short_year() or @bookings.any(booking => @dates_of(booking).have_short_year())
+  @dates.has_short_year() or @bookings.any(booking => @dates_of(booking).has_short_year())
 }
 
 spec fn Search.is_complete(self) -> Bool {

@@ -1,9 +1,10 @@
 import time { Date }
 import ../archive/archive
 import ./clips { Layer }
+import ./dates { Dates }
 import ./rights { Country, Outlet }
 import ./samples { licensed, unlicensed }
-import ./search { Booking, Dates, Search }
+import ./search { Booking, Search }
 
 fn ids(words: Str, group: Group) -> Text {
   found = find(archive.all, words, search.example.request())

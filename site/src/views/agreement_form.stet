@@ -87,7 +87,7 @@ pub view AgreementForm(clip: Clip, layer: Layer, start: Draft, editing: Entry? =
       </fieldset>
       <label><input type="checkbox" checked={edit @draft.is_signed}/>"Signed"</label>
       if @refusal is some(refused) {
-        <p id="refusal" class="alert danger" role="alert" tabindex="-1">{refused.reason}</p>
+        <p id="refusal" class="alert danger" role="alert" tabindex="-1">{refused.reason()}</p>
       }
       <footer>
         <button type="button" on.click={on.close()}>"Cancel"</button>

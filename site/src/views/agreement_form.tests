@@ -64,23 +64,29 @@ test "a refusal gives its reason, keeps the typing and saves nothing" {
   tab.type("Reference", "CP-900")
   tab.type("Licensor", "Signe Vestergård")
   refusal = each(
-    Refusal.taken_reference, Refusal.spaced_reference, Refusal.no_licensor, Refusal.no_country,
-    Refusal.no_outlet, Refusal.no_date, Refusal.backward_dates, Refusal.outside_clip,
+    Refusal.taken_reference,
+    Refusal.spaced_reference,
+    Refusal.no_licensor,
+    Refusal.incomplete(:no_country),
+    Refusal.incomplete(:no_outlet),
+    Refusal.incomplete(:no_date),
+    Refusal.incomplete(:backward_dates),
+    Refusal.outside_clip,
   )
   match refusal {
     :taken_reference => tab.type("Reference", " cp-301 ")
     :spaced_reference => tab.type("Reference", "CP 900")
     :no_licensor => tab.type("Licensor", "   ")
-    :no_country => for country in five.split(' ') { tab.click("Remove: {country}") }
-    :no_outlet => tab.click("Streaming")
-    :no_date => tab.type("Last day", "")
-    :backward_dates => tab.type("First day", "2027-09-02")
+    :incomplete(:no_country) => for country in five.split(' ') { tab.click("Remove: {country}") }
+    :incomplete(:no_outlet) => tab.click("Streaming")
+    :incomplete(:no_date) => tab.type("Last day", "")
+    :incomplete(:backward_dates) => tab.type("First day", "2027-09-02")
     else => for (label, time) in [("From", "0:30"), ("To", "0:41")] { tab.type(label, time) }
   }
 
   typed = (tab.value("Reference"), tab.value("Licensor"), form_terms(tab))
   tab.click("Save")
-  expect tab.texts(css("dialog [role=alert]")) == [refusal.reason]
+  expect tab.texts(css("dialog [role=alert]")) == [refusal.reason()]
   expect tab.is_focused(css("#refusal"))
   expect (tab.value("Reference"), tab.value("Licensor"), form_terms(tab)) == typed
   expect tab.stored(:unsent, "agreements") is none

@@ -6,9 +6,9 @@ import ../agreement_list
 import ../archive/archive
 import ../desk
 import ../rules/clips { Recorded }
+import ../rules/dates { Dates }
 import ../rules/drafts { Draft }
 import ../rules/register { Entry }
-import ../rules/search { Dates }
 import ../wording
 import ./agreement_form { AgreementForm }
 

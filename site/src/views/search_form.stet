@@ -4,8 +4,9 @@ import text_search
 import time { Date }
 import widgets/combobox { MultiSelect, Option }
 import ../desk { ask }
+import ../rules/dates { Dates }
 import ../rules/rights { Country, Outlet }
-import ../rules/search { Booking, Dates, Search }
+import ../rules/search { Booking, Search }
 
 pub view SearchForm() {
   asked = desk.asked
