@@ -7,11 +7,17 @@ import ./rules/spans { Span }
 // Unlike a cut, it may hold no seconds.
 pub data Trim { range: Range, sound: Sound }
 
-pub fn of_cut(cut: Cut) -> Trim {
-  Trim { range: Range { low: cut.span.from, high: cut.span.to }, sound: cut.sound }
+pub fn of_span(span: Span, sound: Sound) -> Trim {
+  Trim { range: Range { low: span.from, high: span.to }, sound }
 }
 
+pub fn of_cut(cut: Cut) -> Trim { of_span(cut.span, cut.sound) }
+
 pub fn Trim.span(self) -> Span? { Span.between(@range.low, @range.high) }
+
+pub fn Trim.cut(self, clip: Clip) -> Cut? {
+  Cut { clip_id: clip.id, span: try @span(), sound: @sound }
+}
 
 // The seconds that a layer's permissions go by: the trim's, or the whole clip's if the layer isn't
 // in the trim. Muting makes no difference.

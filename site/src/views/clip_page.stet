@@ -41,21 +41,9 @@ pub view ClipPage(clip: Clip, linked: Trim?) {
     <Purpose request={request}/>
   </header>
   <div class="suite">
-    <Monitor
-      clip={clip}
-      request={request}
-      sound={@trim.sound}
-      trim={@trim.range}
-      time={edit @time}
-    />
-    <CutPanel clip={clip} request={request} trim={edit @trim.range} sound={edit @trim.sound}/>
-    <Timeline
-      clip={clip}
-      request={request}
-      sound={@trim.sound}
-      time={@time}
-      trim={edit @trim.range}
-    />
+    <Monitor clip={clip} request={request} trim={@trim} time={edit @time}/>
+    <CutPanel clip={clip} request={request} trim={edit @trim}/>
+    <Timeline clip={clip} request={request} time={@time} trim={edit @trim}/>
   </div>
   <Permissions clip={clip} request={request} trim={@trim}/>
 }

@@ -1,25 +1,27 @@
 // Says whether the trimmed piece may be aired, and if not, why.
 import icons { Icon }
-import widgets/range_slider { Range }
 import ../cut_list
 import ../rules/clearance { Request }
-import ../rules/clips { Clip, Layer, Sound }
+import ../rules/clips { Clip, Layer }
 import ../rules/cuts { Cut }
 import ../rules/spans { Span }
 import ../rules/verdicts
+import ../trims { Trim }
 import ../wording
 import ./card { Blockers }
 
-pub view CutPanel(clip: Clip, request: Request, edit trim: Range, edit sound: Sound) {
-  live cut =
-    Span.between(@trim.low, @trim.high).map(span => Cut { clip_id: clip.id, span, sound: @sound })
+pub view CutPanel(clip: Clip, request: Request, edit trim: Trim) {
+  live cut = @trim.cut(clip)
   live is_cleared = @cut is some(cut) and cut.fitness(clip, request) != :blocked
   live is_kept = @cut is some(cut) and cut_list.has(cut)
+
+  // The sound is a value of its own, so that new seconds don't start this search again.
+  live sound = @trim.sound
   live longest = clearance.longest_stretch(clip, request, @sound)
 
   fn trim_to_longest() {
     span = @longest else return
-    @trim = Range { low: span.from, high: span.to }
+    @trim = trims.of_span(span, @sound)
   }
 
   <section class="cut" aria-label="Your cut">
@@ -36,7 +38,7 @@ pub view CutPanel(clip: Clip, request: Request, edit trim: Range, edit sound: So
         type="checkbox"
         role="switch"
         checked={@sound == :muted}
-        on.change={@sound = if checked { :muted } else { :kept }}
+        on.change={@trim.sound = if checked { :muted } else { :kept }}
       />
       "Mute the sound"
     </label>

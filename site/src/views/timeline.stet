@@ -3,11 +3,12 @@ import widgets/range_slider { Range }
 import ../rules/clearance { Request }
 import ../rules/clips { Clip, Layer, Sound }
 import ../rules/spans { Span }
+import ../trims { Trim }
 import ../wording
 import ./card { KindIcon }
 import ./strip { Bar, Legend, Strip, percent }
 
-pub view Timeline(clip: Clip, request: Request, sound: Sound, time: F64, edit trim: Range) {
+pub view Timeline(clip: Clip, request: Request, time: F64, edit trim: Trim) {
   <section class="timeline" aria-label="Timeline">
     <div class="lane ruler" aria-hidden="true">
       for second in 0..=clip.length by 10 {
@@ -16,19 +17,19 @@ pub view Timeline(clip: Clip, request: Request, sound: Sound, time: F64, edit tr
     </div>
     <div class="tracks">
       for layer in clip.layers {
-        <Track clip={clip} layer={layer} request={request} sound={sound}/>
+        <Track clip={clip} layer={layer} request={request} sound={@trim.sound}/>
       }
       <b class="name">"All together"</b>
       <div class="lane"><Strip clip={clip} request={request}/></div>
       <div class="overlay">
         <span class="playhead" style.left="{100.0 * time / F64(clip.length)}%"></span>
-        if Span.between(@trim.low, @trim.high) is some(span) {
+        if @trim.span() is some(span) {
           <Bar clip={clip} span={span} class="selection"/>
         }
       </div>
     </div>
     <b class="name">"Trim"</b>
-    <Handles length={clip.length} trim={edit @trim}/>
+    <Handles length={clip.length} range={edit @trim.range}/>
     <div class="lane"><Legend/></div>
   </section>
 }
@@ -41,23 +42,23 @@ const touch_slop = 16.0
 
 // The browser moves a handle to wherever a finger lands, even one that goes on to scroll. So that
 // move is held back from the trim until the finger has gone sideways, or lifts from a tap.
-view Handles(length: Int, edit trim: Range) {
+view Handles(length: Int, edit range: Range) {
   var touch = Touch.trimming
-  var handles = @trim
+  var handles = @range
 
-  task follow_trim {
-    restart on @trim
+  task follow_range {
+    restart on @range
 
-    @handles = @trim
+    @handles = @range
   }
 
   task settle {
     restart on @handles, @touch
 
     match @touch {
-      :trimming => @trim = @handles
+      :trimming => @range = @handles
       :undecided(_, _) => {}
-      :scrolling => @handles = @trim
+      :scrolling => @handles = @range
     }
   }
 
