@@ -36,9 +36,6 @@
 .playhead { position: absolute; inset-block: -.3rem; z-index: 1; border-left: 2px solid var(--ring) }
 .selection { position: absolute; inset-block: 0; border: 2px solid var(--foreground); border-radius: 5px; background: #ffffff12 }
 
-/* It's the handles' inner edges that point at their values. */
-.handles { margin-inline: -16px }
-
 /* With little room, each name goes above its track. */
 @container (width < 36rem) {
   .timeline, .tracks { --names: 0rem }

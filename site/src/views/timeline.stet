@@ -1,11 +1,11 @@
-// A track for each piece of material in a clip, and the handles that trim it.
-import widgets/range_slider { Range }
+// A track for each piece of material in a clip, with the trim drawn over them.
 import ../rules/clearance { Request }
 import ../rules/clips { Clip, Layer, Sound }
 import ../rules/spans { Span }
 import ../trims { Trim }
 import ../wording
 import ./card { KindIcon }
+import ./handles { Handles }
 import ./strip { Bar, Legend, Strip, percent }
 
 pub view Timeline(clip: Clip, request: Request, time: F64, edit trim: Trim) {
@@ -29,71 +29,9 @@ pub view Timeline(clip: Clip, request: Request, time: F64, edit trim: Trim) {
       </div>
     </div>
     <b class="name">"Trim"</b>
-    <Handles length={clip.length} range={edit @trim.range}/>
+    <Handles class="lane" length={clip.length} range={edit @trim.range}/>
     <div class="lane"><Legend/></div>
   </section>
-}
-
-// `undecided` has the point where it came down.
-type Touch = trimming | undecided(x: F64, y: F64) | scrolling
-
-// A browser lets a finger stray by up to this many pixels before it decides whether to scroll.
-const touch_slop = 16.0
-
-// The browser moves a handle to wherever a finger lands, even one that goes on to scroll. So that
-// move is held back from the trim until the finger has gone sideways, or lifts from a tap.
-view Handles(length: Int, edit range: Range) {
-  var touch = Touch.trimming
-  var handles = @range
-
-  task follow_range {
-    restart on @range
-
-    @handles = @range
-  }
-
-  task settle {
-    restart on @handles, @touch
-
-    match @touch {
-      :trimming => @range = @handles
-      :undecided(_, _) => {}
-      :scrolling => @handles = @range
-    }
-  }
-
-  fn press(pointer: PointerEvent) {
-    can_scroll = pointer.touch or pointer.pen
-    @touch = if can_scroll { :undecided(pointer.client_x, pointer.client_y) } else { :trimming }
-  }
-
-  fn move(pointer: PointerEvent) {
-    :undecided(x, y) = @touch else return
-    sideways = (pointer.client_x - x).abs() - (pointer.client_y - y).abs()
-    if sideways > touch_slop { @touch = :trimming }
-    if sideways < -touch_slop { @touch = :scrolling }
-  }
-
-  // A scroll cancels the pointer, but the slider goes on hearing the finger until its touch ends.
-  // A finger that lands during a scroll has a touch, and no pointer.
-  <div
-    class="lane handles"
-    on.pointerdown={press(event)}
-    on.pointermove={move(event)}
-    on.pointerup={@touch = :trimming}
-    on.pointercancel={@touch = :scrolling}
-    on.touchstart={if @touch is :trimming { @touch = :scrolling }}
-    on.touchend={@touch = :trimming}
-    on.touchcancel={@touch = :trimming}
-  >
-    <range_slider.Slider
-      aria-label="Trim"
-      low_label="In"
-      high_label="Out"
-      max={length}
-      value={edit @handles}
-    />
-  </div>
 }
 
 view Track(clip: Clip, layer: Layer, request: Request, sound: Sound) {

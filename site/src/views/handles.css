@@ -1,0 +1,2 @@
+/* It's the handles' inner edges that point at their values. */
+.handles { margin-inline: -16px }
