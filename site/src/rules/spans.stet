@@ -47,15 +47,14 @@ pub fn Span.widened(self, marks: [Bool], most: Size) -> Span {
   Span { from, to }
 }
 
-// Each unbroken run of marked seconds, in order.
-pub fn runs(marks: [Bool]) -> List<Span> {
-  var found = List<Span>(), from: Size = 0
+// Each unbroken run of seconds that have the same mark, in order.
+pub fn runs<T: Equal + Copy>(marks: [T]) -> List<(Span, T)> {
+  var found = List<(Span, T)>(), from: Size = 0
   for second, mark in marks {
-    if not mark {
-      from = second + 1
-    } else if marks.get(second + 1) != true {
-      found.push(Span { from, to: second + 1 })
-    }
+    to = second + 1
+    if to < marks.size and marks[to] == mark { continue }
+    found.push((Span { from, to }, mark))
+    from = to
   }
 
   found

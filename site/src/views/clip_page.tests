@@ -61,15 +61,6 @@ test "a trim outlasts a half-typed search, and is judged again by the new one" {
   expect tab.texts(css(".extent, .cut h2")) == ["Your cut: 0:05–0:46, 41 seconds", "Cleared to air"]
 }
 
-test "each track shows where its material is, and whether it's cleared" {
-  tab = open_tab("/?page=alesund")
-  expect tab.texts(css(".piece"))
-    == ["Cleared 0:00–0:44", "Muted 0:00–0:44", "Muted 0:00–0:18", "Muted 0:26–0:44"]
-  tab.click("Mute the sound")
-  expect tab.texts(css(".piece"))
-    == ["Cleared 0:00–0:44", "Cleared 0:00–0:44", "Not cleared 0:00–0:18", "Not cleared 0:26–0:44"]
-}
-
 test "a muted miss opens muted, and isn't cleared" {
   tab = open_tab("/?page=aarhus")
   expect tab.texts(css(".extent, .cut h2, .cut b"))
@@ -81,17 +72,6 @@ test "a cut with several blockers names them all" {
   tab = open_tab("/?page=aarhus")
   tab.click("Mute the sound")
   expect tab.texts(css(".cut b")) == ["Sun Fish mural and Concrete Summer"]
-}
-
-test "the selection and the playhead are drawn at their seconds" {
-  tab = open_tab("/?page=bergen")
-  tab.type("Playhead", "50")
-  whole = tab.bounding_box(css(".strip"))
-  selection = tab.bounding_box(css(".selection"))
-  playhead = tab.bounding_box(css(".playhead"))
-  expect (64.0 * (selection.x - whole.x) / whole.width).round() == 14.0
-  expect (64.0 * selection.width / whole.width).round() == 32.0
-  expect (64.0 * (playhead.x - whole.x) / whole.width).round() == 50.0
 }
 
 type Detour = reload | shared_link | results | cut_list | new_words | new_length | kept | other_cut

@@ -6,7 +6,7 @@ import ../wording
 
 pub view Strip(clip: Clip, request: Request, marked: Span? = none) {
   <div class="strip">
-    for (span, standing) in segments(clip, request) key span.from {
+    for (span, standing) in spans.runs(clearance.standings(clip, request)) key span.from {
       words = "{standing.label} {wording.span(span)}"
       <Bar clip={clip} span={span} class="segment is-{standing.name}" data-tip={words}>
         <span class="sr-only">{words}</span>
@@ -14,15 +14,6 @@ pub view Strip(clip: Clip, request: Request, marked: Span? = none) {
     }
     if marked is some(span) { <Bar clip={clip} span={span} class="bracket"/> }
   </div>
-}
-
-fn segments(clip: Clip, request: Request) -> List<(Span, Standing)> {
-  standings = clearance.standings(clip, request)
-  Standing.all
-    .flat_map(
-      standing => spans.runs(standings.map(it => it == standing)).map(run => (run, standing))
-    )
-    .sorted_by(((run, _)) => run.from)
 }
 
 // Covers a span's part of an element that's as wide as the whole clip.

@@ -29,8 +29,8 @@
   text-overflow: ellipsis;
 }
 
-.piece[data-state="Not cleared"] { background: #8f3835 }
-.piece[data-state="Muted"] { background: var(--muted); color: var(--muted-foreground) }
+.piece[data-state="lacking"] { background: #8f3835 }
+.piece[data-state="muted"] { background: var(--muted); color: var(--muted-foreground) }
 
 .overlay { position: absolute; inset: 0 0 0 var(--names); pointer-events: none }
 .playhead { position: absolute; inset-block: -.3rem; z-index: 1; border-left: 2px solid var(--ring) }

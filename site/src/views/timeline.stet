@@ -34,26 +34,36 @@ pub view Timeline(clip: Clip, request: Request, time: F64, edit trim: Trim) {
   </section>
 }
 
+// timeline.css colors a state by its name.
+table State | label: Str {
+  cleared   | "Cleared"
+  lacking   | "Not cleared"
+  muted     | "Muted"
+}
+
 view Track(clip: Clip, layer: Layer, request: Request, sound: Sound) {
-  live pieces = pieces_of(clip, layer, request, sound)
+  live states = states_of(clip, layer, request, sound)
 
   <span class="name" data-tip={layer.kind.label}><KindIcon layer={layer}/>{layer.title}</span>
   <div class="lane track">
-    for (span, state) in @pieces key span.from {
-      <Bar clip={clip} span={span} class="piece" data-state={state} data-tip={wording.span(span)}>
-        {state}<span class="sr-only">" {wording.span(span)}"</span>
+    for (span, state) in @states key span.from {
+      times = wording.span(span)
+      <Bar clip={clip} span={span} class="piece" data-state={state.name} data-tip={times}>
+        {state.label}<span class="sr-only">" {times}"</span>
       </Bar>
     }
   </div>
 }
 
 // Each run of a layer's seconds that stand alike, in order.
-fn pieces_of(clip: Clip, layer: Layer, request: Request, sound: Sound) -> List<(Span, Text)> {
-  if not layer.is_aired(sound) { return layer.spans.map(span => (span, Text("Muted"))) }
+fn states_of(clip: Clip, layer: Layer, request: Request, sound: Sound) -> List<(Span, State)> {
+  if not layer.is_aired(sound) { return layer.spans.map(span => (span, State.muted)) }
   uncleared = clearance.uncleared_spans(layer, request)
-  lacking = List.filled_by(clip.length, second => uncleared.any(span => span.has(second)))
-  cleared = List.filled_by(clip.length, second => layer.is_at(second) and not lacking[second])
-  pieces = spans.runs(cleared).map(span => (span, Text("Cleared")))
-    + spans.runs(lacking).map(span => (span, Text("Not cleared")))
-  pieces.sorted_by(((span, _)) => span.from)
+  by_second = List.filled_by(clip.length, second => state_at(second, layer, uncleared))
+  spans.runs(by_second).filter_map(((span, state)) => (span, try state))
+}
+
+fn state_at(second: Int, layer: Layer, uncleared: [Span]) -> State? {
+  if not layer.is_at(second) { return none }
+  if uncleared.any(span => span.has(second)) { :lacking } else { :cleared }
 }
