@@ -17,6 +17,7 @@ h1, h2 { font-family: var(--font-heading) }
 h1 { font-size: clamp(1.6rem, 3vw, 2.2rem); font-weight: 500; line-height: 1.15 }
 h2 { font-size: 1.45rem; font-weight: 500 }
 h3 { font-weight: 500 }
+fieldset { display: grid; gap: .45rem; min-width: 0 }
 
 .app {
   display: grid;

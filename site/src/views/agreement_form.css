@@ -1,4 +1,3 @@
-fieldset { display: grid; gap: .45rem; min-width: 0 }
 .pair { display: grid; grid-template-columns: repeat(2, minmax(0, 1fr)); gap: .5rem }
 .pair input:not([type=checkbox]) { width: 100%; color: var(--foreground) }
 .times label { color: var(--muted-foreground); font-size: .8rem; font-weight: 400 }

@@ -6,7 +6,8 @@ import ../rules/drafts { Draft, Refusal }
 import ../rules/register { Entry }
 import ../rules/rights { Country, Outlet }
 import ../wording
-import ./search_form { Countries, DateFields }
+import ./countries { Countries }
+import ./date_fields { DateFields }
 
 // An AlertDialog stays open at a click outside it, which would lose the typing.
 pub view AgreementForm(clip: Clip, layer: Layer, start: Draft, editing: Entry? = none, on.close) {

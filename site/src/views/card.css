@@ -34,10 +34,6 @@ h3 a::after { content: ""; position: absolute; z-index: 1; inset: 0 }
 .outcome strong { color: var(--tone); font-size: 1rem }
 .gain { color: var(--if-muted) }
 
-.blockers { display: grid; gap: .3rem; margin: 0; padding: 0; font-size: .875rem }
-.blockers li { display: flex; gap: .5rem; margin: 0 }
-.blockers :global(svg) { flex: none; margin-top: .2em; color: var(--tone) }
-
 @container (width < 32rem) {
   .result { flex-direction: column; align-items: stretch; gap: .6rem; padding: .75rem }
   .still { width: auto }

@@ -1,13 +1,13 @@
 // One clip in the results.
-import icons { Icon }
 import ../desk
 import ../pictures/frame { Frame }
 import ../rules/clearance { Request }
-import ../rules/clips { Clip, Layer }
+import ../rules/clips { Clip }
 import ../rules/shortlist { Finding }
-import ../rules/spans { Span }
+import ../rules/spans
 import ../rules/verdicts { Verdict }
 import ../wording
+import ./blockers { Blockers }
 import ./strip { Strip }
 import ./ways_round { WaysRound }
 
@@ -84,31 +84,4 @@ view Outcome(clip: Clip, verdict: Verdict, request: Request) {
     :blocked(miss) => <Blockers layers={miss.blockers} request={request} window={miss.window}/>
     else => {}
   }
-}
-
-pub view Blockers(layers: [Layer], request: Request, window: Span) {
-  <ul class="blockers">
-    for layer in layers {
-      <li>
-        <KindIcon layer={layer}/>
-        <span>
-          <b>{layer.title}</b>
-          " ({layer.kind.label.lower_ascii()}). {wording.blocking(layer, request, window)}"
-        </span>
-      </li>
-    }
-  </ul>
-}
-
-pub view KindIcon(layer: Layer) {
-  name = match layer.kind {
-    :footage => icons.film
-    :artwork => icons.palette
-    :performance => icons.drama
-    :music => icons.music
-    :voice => icons.mic
-    :ambience => icons.audio_lines
-  }
-
-  <Icon name={name}/>
 }

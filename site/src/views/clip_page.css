@@ -1,4 +1,4 @@
-h1 small { margin-left: .4rem; color: var(--muted-foreground); font: .9rem var(--font-sans); letter-spacing: 0; white-space: nowrap }
+small { margin-left: .4rem; color: var(--muted-foreground); font: .9rem var(--font-sans); letter-spacing: 0; white-space: nowrap }
 
 .suite {
   display: flex;

@@ -1,13 +1,12 @@
 // One clip, opened to be trimmed.
-import icons { Icon }
 import ../desk
 import ../rules/clips { Clip }
 import ../rules/cuts
 import ../trims { Trim }
 import ./cut_panel { CutPanel }
+import ./lead { Purpose, ScreenTitle }
 import ./monitor { Monitor }
 import ./permissions { Permissions }
-import ./results { Purpose }
 import ./timeline { Timeline }
 
 // `linked` is the trim in the address, which has none until the suggested one is changed.
@@ -34,10 +33,9 @@ pub view ClipPage(clip: Clip, linked: Trim?) {
   request = desk.request else return
 
   <header class="lead">
-    <a class="back" href={desk.link("")}><Icon name={icons.arrow_left}/>"All results"</a>
-    <h1 tabindex="-1" autofocus={desk.has_just_moved}>
+    <ScreenTitle>
       "{clip.title} "<small>"{clip.place} · {clip.year}"</small>
-    </h1>
+    </ScreenTitle>
     <Purpose request={request}/>
   </header>
   <div class="suite">

@@ -8,7 +8,7 @@ import ../rules/spans { Span }
 import ../rules/verdicts
 import ../trims { Trim }
 import ../wording
-import ./card { Blockers }
+import ./blockers { Blockers }
 
 pub view CutPanel(clip: Clip, request: Request, edit trim: Trim) {
   live cut = @trim.cut(clip)

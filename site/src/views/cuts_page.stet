@@ -13,7 +13,7 @@ import ../rules/verdicts
 import ../sheet
 import ../trims
 import ../wording
-import ./results { Purpose }
+import ./lead { Purpose, ScreenTitle }
 
 pub view CutsPage(request: Request) {
   fn download() {
@@ -22,14 +22,13 @@ pub view CutsPage(request: Request) {
   }
 
   <header class="lead">
-    <a class="back" href={desk.link("")}><Icon name={icons.arrow_left}/>"All results"</a>
-    <h1 tabindex="-1" autofocus={desk.has_just_moved}>
+    <ScreenTitle>
       if cut_list.is_unreadable {
         "Your saved cut list couldn’t be read"
       } else {
         "{headline(cut_list.entries, request)}"
       }
-    </h1>
+    </ScreenTitle>
     <Purpose request={request}/>
   </header>
   if cut_list.is_unreadable {

@@ -11,14 +11,14 @@ import ../rules/drafts { Draft }
 import ../rules/register { Entry }
 import ../wording
 import ./agreement_form { AgreementForm }
+import ./lead { ScreenTitle }
 
 pub view RegisterPage() {
   // It's kept above the rows, so that the typing outlasts a change from another tab.
   var editing: Entry? = none
 
   <header class="lead">
-    <a class="back" href={desk.link("")}><Icon name={icons.arrow_left}/>"All results"</a>
-    <h1 tabindex="-1" autofocus={desk.has_just_moved}>"Recorded agreements"</h1>
+    <ScreenTitle>"Recorded agreements"</ScreenTitle>
     <p class="purpose">"They’re kept in this browser, and each counts once it’s signed."</p>
   </header>
   if agreement_list.is_unreadable {

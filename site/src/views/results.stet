@@ -6,6 +6,7 @@ import ../desk
 import ../rules/search { Search }
 import ../wording
 import ./card { Card }
+import ./lead { Purpose }
 import ./strip
 
 table heading(group: Group) -> (Str, Str) {
@@ -62,8 +63,4 @@ fn headline(findings: [Finding], request: Request) -> Text {
   total = findings.size.with_noun("clip", "clips")
   verb = if ready == 1 or findings.size == 1 { "has" } else { "have" }
   "{ready} of {total} {verb} {wording.seconds(request.seconds)} you can air"
-}
-
-pub view Purpose(request: Request) {
-  <p class="purpose">"For {wording.showings(request.showings).join("; and for ")}."</p>
 }

@@ -1,12 +1,11 @@
 // Where the producer says what she needs. The results follow each change.
 import icons { Icon }
-import text_search
-import time { Date }
-import widgets/combobox { MultiSelect, Option }
 import ../desk { ask }
 import ../rules/dates { Dates }
-import ../rules/rights { Country, Outlet }
+import ../rules/rights { Outlet }
 import ../rules/search { Booking, Search }
+import ./countries { Countries }
+import ./date_fields { DateFields }
 
 pub view SearchForm() {
   asked = desk.asked
@@ -46,41 +45,6 @@ pub view SearchForm() {
   </div>
 }
 
-pub view Countries(chosen: [Country], on.choose: List<Country>) {
-  var typed = ""
-
-  <fieldset>
-    <legend>"Countries"</legend>
-    <MultiSelect
-      aria-label="Add a country"
-      placeholder="Add…"
-      chosen={chosen.map(option)}
-      options={Country.all.filter(it => begins_with(it, @typed)).map(option)}
-      on.search={@typed = value}
-      on.change={on.choose(value.filter_map(it => Country.from_name(it.value)))}
-    />
-    <div class="presets">
-      <button type="button" class="small" on.click={on.choose([:norway, :sweden, :denmark])}>
-        "Scandinavia"
-      </button>
-      <button
-        type="button"
-        class="small"
-        on.click={on.choose(Country.all.filter(it => it.is_nordic))}
-      >
-        "All Nordic"
-      </button>
-    </div>
-  </fieldset>
-}
-
-// Enter adds the first that's offered, so "Den" mustn't find Sweden.
-fn begins_with(country: Country, typed: Str) -> Bool {
-  text_search.fold(country.label).starts_with(text_search.fold(typed))
-}
-
-fn option(country: Country) -> Option { Option { value: country.name, label: country.label } }
-
 view OutletRow(outlet: Outlet) {
   live booking = desk.asked.booking(outlet)
   live own_dates = @booking?.own_dates
@@ -112,37 +76,6 @@ view OutletRow(outlet: Outlet) {
   if @own_dates is some(dates) {
     <DateFields dates={dates} suffix=" of {outlet.noun}" on.choose={book(value)}/>
   }
-}
-
-pub view DateFields(dates: Dates, suffix: Str = "", on.choose: Dates) {
-  <div class="dates">
-    <DateField
-      label="First day"
-      suffix={suffix}
-      date={dates.first}
-      on.choose={on.choose(Dates { ..dates, first: value })}
-    />
-    <DateField
-      label="Last day"
-      suffix={suffix}
-      date={dates.last}
-      on.choose={on.choose(Dates { ..dates, last: value })}
-    />
-  </div>
-}
-
-// The field is read as text, so that a half-erased date counts as blank, and not as the old one.
-view DateField(label: Str, suffix: Str, date: Date?, on.choose: Date?) {
-  <label>
-    {label}
-    <input
-      type="date"
-      max="9999-12-31"
-      aria-label="{label}{suffix}"
-      value={date?.text() else ""}
-      on.input={on.choose(Date.parse(value))}
-    />
-  </label>
 }
 
 // Buttons that set the last day from the first.

@@ -2,6 +2,7 @@ import test_tabs { css, open_tab, role }
 import time { Date }
 import ../address
 import ../helpers/searching { add_country }
+import ../rules/rights { Country }
 
 with test_tabs
 

@@ -4,8 +4,8 @@ import ../rules/clips { Clip, Layer, Sound }
 import ../rules/spans { Span }
 import ../trims { Trim }
 import ../wording
-import ./card { KindIcon }
 import ./handles { Handles }
+import ./kind_icon { KindIcon }
 import ./strip { Bar, Legend, Strip, percent }
 
 pub view Timeline(clip: Clip, request: Request, time: F64, edit trim: Trim) {

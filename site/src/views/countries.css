@@ -1,0 +1,1 @@
+.presets { display: flex; flex-wrap: wrap; gap: .3rem }
