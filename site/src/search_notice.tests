@@ -1,7 +1,7 @@
 import test_tabs { BrowserTab, css, open_tab, wait }
 import ./address
 import ./helpers/searching { add_country }
-import ./rules/search { Search }
+import ./rules/search { Booking, Search }
 
 with test_tabs
 
@@ -72,6 +72,21 @@ test "keeping the search leaves a suggested cut where it is, and the words as th
   tab.click("Keep my search")
   expect tab.texts(css(".extent, .cut h2")) == ["Your cut: 0:00–0:46, 46 seconds", "Not cleared"]
   expect tab.value("Footage of") == "harbor"
+}
+
+test "a change to or from an unfinished search is named too" {
+  (whole, open) = (search.example, Dates { ..search.example.dates, last: none })
+  night = Booking { outlet: :tv, own_dates: Dates { first: open.first, last: open.first } }
+  unfinished = Search { ..whole, seconds: "", countries: [] }.with_booking(Booking {
+    outlet: :tv,
+    own_dates: open,
+  })
+
+  expect differences(whole.with_booking(night), unfinished) == [
+    "The seconds are now blank, and were 20.",
+    "Norway, Sweden, Denmark, Finland and Iceland are no longer in it.",
+    "Television’s own dates are now 1 Mar 2027 to blank, and were 1 Mar 2027 to 1 Mar 2027.",
+  ]
 }
 
 // Chromium puts a few pages aside to be woken, and has to load the older ones again.

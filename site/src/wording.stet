@@ -3,10 +3,8 @@ import time { Date, DayNumber }
 import ./rules/clearance { Request }
 import ./rules/clips { Clip, Layer, Recorded }
 import ./rules/cuts { Cut }
-import ./rules/dates { Dates }
 import ./rules/days { Days }
 import ./rules/rights { Agreement, Country, Outlet, Showing }
-import ./rules/search { Search }
 import ./rules/shortfalls
 import ./rules/spans { Span }
 
@@ -110,49 +108,4 @@ pub fn blocking(layer: Layer, request: Request, window: Span) -> Text {
   lacking = shortfall(layer, request, window).join(" ")
   unsigned = layer.recorded.filter(it => not it.is_signed).map(it => it.terms.reference)
   if unsigned.is_empty() { lacking } else { "{lacking} Awaiting signature: {series(unsigned)}." }
-}
-
-// A sentence for each way that two searches differ, other than their words.
-pub fn changes(before: Search, after: Search) -> List<Text> {
-  var said = List<Text>()
-  if before.seconds != after.seconds {
-    said.push("The seconds are now {or_blank(after.seconds)}, and were {or_blank(before.seconds)}.")
-  }
-
-  said += only_in(before, after, "no longer") + only_in(after, before, "now")
-  if before.dates != after.dates {
-    said.push("The dates are now {ends(after.dates)}, and were {ends(before.dates)}.")
-  }
-
-  for booking in after.bookings {
-    label = booking.outlet.label
-    match (before.booking(booking.outlet)?.own_dates, booking.own_dates) {
-      (some(was), some(now)) if was != now =>
-        said.push("{label}’s own dates are now {ends(now)}, and were {ends(was)}.")
-      (some(was), none) => said.push("{label} no longer has its own dates, {ends(was)}.")
-      (none, some(now)) => said.push("{label} now has its own dates, {ends(now)}.")
-      else => {}
-    }
-  }
-
-  said
-}
-
-// A sentence for the countries and outlets that just the first search has, if there are any.
-fn only_in(one: Search, other: Search, when: Str) -> List<Text> {
-  countries = one.countries.filter(it => not other.countries.has(it))
-  outlets = one.bookings.map(it => it.outlet).filter(it => other.booking(it) is none)
-  names = countries.map(it => Text(it.label)) + outlets.map(it => Text(it.label))
-  if names.is_empty() { return [] }
-  ["{series(names)} {if names.size == 1 { "is" } else { "are" }} {when} in it."]
-}
-
-fn ends(dates: Dates) -> Text {
-  [dates.first, dates.last]
-    .map(it => it.map(date => day(date.day_number())) else "blank")
-    .join(" to ")
-}
-
-fn or_blank(text: Str) -> Text {
-  if text == "" { "blank" } else { text }
 }

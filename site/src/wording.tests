@@ -1,6 +1,5 @@
 import ./rules/clips { Recorded }
 import ./rules/samples { agreement, showing, signed, unlicensed }
-import ./rules/search { Booking }
 
 const first_second = Span { from: 0, to: 1 }
 
@@ -21,21 +20,6 @@ test "bundles stand for just the showings that went into them" (
     })))
 
   expect Set.of(implied) == Set.of(list)
-}
-
-test "a change to or from an unfinished search is named too" {
-  (whole, open) = (search.example, Dates { ..search.example.dates, last: none })
-  night = Booking { outlet: :tv, own_dates: Dates { first: open.first, last: open.first } }
-  unfinished = Search { ..whole, seconds: "", countries: [] }.with_booking(Booking {
-    outlet: :tv,
-    own_dates: open,
-  })
-
-  expect changes(whole.with_booking(night), unfinished) == [
-    "The seconds are now blank, and were 20.",
-    "Norway, Sweden, Denmark, Finland and Iceland are no longer in it.",
-    "Television’s own dates are now 1 Mar 2027 to blank, and were 1 Mar 2027 to 1 Mar 2027.",
-  ]
 }
 
 test "each separate gap gets its own sentence" {
