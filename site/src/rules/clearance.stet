@@ -75,6 +75,12 @@ pub fn cleared_seconds(clip: Clip, request: Request, sound: Sound) -> List<Bool>
 
   uncleared =
     clip.layers.filter(it => it.is_aired(sound)).flat_map(it => uncleared_spans(it, request))
+  prove every second: Int {
+    uncleared.any(span => span.has(second)) == any layer in clip.layers {
+      reaches_audience(layer, sound, second) and not is_permitted_at(layer, request, second)
+    }
+  }
+
   List.filled_by(
     clip.length,
     second => clip.has_footage_at(second) and not uncleared.any(span => span.has(second)),

@@ -174,6 +174,11 @@ fn aired_shortfalls(layer: Layer, request: Request, sound: Sound) -> List<Shortf
     is_short_within(result, window) == blocks(layer, request, sound, window)
   }
 
+  prove every second: Int {
+    clearance.reaches_audience(layer, sound, second)
+      == (layer.is_aired(sound) and layer.is_at(second))
+  }
+
   if layer.is_aired(sound) { shortfalls.find(layer, request) } else { [] }
 }
 

@@ -27,6 +27,14 @@ pub proof fn a_record_clears_only_what_was_signed_for(
         and it.recorded.terms.outlets.has(showing.outlet)
         and it.recorded.terms.term.first <= day <= it.recorded.terms.term.last
     }
+
+  attached = kept.attach(clip)
+  prove clearance.may_air(attached, request, sound, second)
+  prove every i, it in clip.layers {
+    if it == layer {
+      attached.layers[i].permits(second, showing.country, showing.outlet, day)
+    }
+  }
 }
 
 pub proof fn recording_blocks_nothing(
