@@ -1,7 +1,35 @@
 import test_tabs { css, open_tab }
 import ./helpers/recording
+import ./helpers/tables { download_sheet, sheet_rows }
 
 with test_tabs
+
+test "README.md's example runs as shown" {
+  tab = open_tab("/")
+  expect tab.texts(css("h1")) == ["3 of 12 clips have 20 seconds you can air"]
+  expect tab.texts(css(".result h3"))[0] == "Morning at the old wharf"
+  tab.click("Morning at the old wharf")
+  verdict = css(".extent, .cut h2, .cut li")
+  cleared: List<Text> = ["Your cut: 0:14–0:46, 32 seconds", "Cleared to air"]
+  expect tab.texts(verdict) == cleared
+  tab.type("In", "13")
+  expect tab.texts(verdict)[1..] == [
+    "Not cleared",
+    "Herring Waltz (music). Not cleared for streaming in all 5 countries "
+      + "from 1 Mar 2027 to 29 Feb 2028.",
+  ]
+  tab.click("Longest cleared stretch")
+  expect tab.texts(verdict) == cleared
+
+  tab.click("Add to cut list")
+  tab.click("Cut list (1)")
+  expect tab.texts(css("h1")) == ["1 of 1 cut cleared, running 32 seconds"]
+  cut = "Morning at the old wharf|00:00:14|00:00:46|kept|Cleared|television and streaming in "
+    + "Norway, Sweden, Denmark, Finland and Iceland from 1 Mar 2027 to 29 Feb 2028"
+  expect sheet_rows(download_sheet(tab), [
+    "Clip", "In", "Out", "Sound", "Cut", "For", "Material", "Agreements", "Missing",
+  ]) == ["{cut}|Wharf from the water|OWN-1|", "{cut}|Gulls and engines|OWN-1|"]
+}
 
 test "every screen fits a phone, where the search folds away" {
   set_time_limit(120s)
