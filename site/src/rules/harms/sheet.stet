@@ -21,7 +21,5 @@ pub proof fn the_sheet_is_enough_to_clear_a_cut(
 
   prove every second in cut.span.from..cut.span.to {
     clearance.may_air(listed, request, cut.sound, second)
-  } by {
-    prove clearance.may_air(Clip { ..clip, layers: material }, request, cut.sound, second)
   }
 }
